@@ -1,0 +1,40 @@
+import ./record { Link }
+import ./samples { review, seen }
+
+fn forwarding(record: Record, to: Id) -> Record {
+  Record { ..record, link: Link { to, first: record.id, second: to, review: review() } }
+}
+
+fn listing(record: Record, id: Id) -> Record { Record { ..record, absorbed: Set.of([id]) } }
+
+test "an identifier leads through several links, in whatever order the records were read" {
+  herd = Herd.of([
+    forwarding(seen("A", 3), "B"),
+    seen("D", 1),
+    listing(seen("C", 1), "B"),
+    forwarding(listing(seen("B", 2), "A"), "C"),
+  ])
+  expect herd.current[each("A", "B", "C")] == "C"
+  expect herd.current["D"] == "D"
+  expect herd.head_count() == 2
+}
+
+test "a record that's listed but has no link is still its own animal" {
+  expect Herd.of([listing(seen("A", 1), "B"), seen("B", 2)]).head_count() == 2
+}
+
+test "links that loop, dangle or aren't listed are damage" {
+  a = listing(seen("A", 1), "B")
+  b = listing(seen("B", 1), "A")
+  expect Herd.of([forwarding(a, "B"), forwarding(b, "A")]) fails Damage { id: "A", .. }
+  expect Herd.of([forwarding(a, "A")]) fails Damage { id: "A", .. }
+  expect Herd.of([forwarding(b, "A")]) fails Damage { id: "B", .. }
+  expect Herd.of([seen("A", 1), forwarding(b, "A")]) fails Damage { id: "B", .. }
+  expect Herd.of([a, a]) fails Damage { id: "A", .. }
+}
+
+test "a difference within one animal is damage" {
+  var a = listing(seen("A", 1), "B")
+  a.differences["B"] = review()
+  expect Herd.of([a, forwarding(seen("B", 2), "A")]) fails Damage { id: "A", .. }
+}
