@@ -1,6 +1,6 @@
 // The rules about records, with no files or locks. A Herd holds whole animals: every one in the
 // registry for a head count, or just the two that a judgment is about.
-import ./record { Id, Record }
+import ./record { Id, Link, Record, Review }
 
 pub type Herd {
   pub readonly records: Map<Id, Record>,
@@ -91,6 +91,142 @@ fn check_differences(records: Map<Id, Record>, current: Map<Id, Id>) {
 }
 
 pub fn Herd.head_count(self) -> Int { @records.count((_, record) => record.link is none) }
+
+pub type Relation = same | different | undecided
+
+// What the judgments so far say about two records, directly or through others.
+pub fn Herd.relation(self, first: Id, second: Id) -> Relation {
+  require @records.has(first), @records.has(second)
+  claim (result == :same) == (@current[first] == @current[second])
+  claim (result == :different) == @stand_apart(first, second)
+
+  one = @current[first]
+  other = @current[second]
+  if one == other { return :same }
+  if @holds_difference(one, other) or @holds_difference(other, one) {
+    :different
+  } else {
+    :undecided
+  }
+}
+
+// Some record of the one animal was declared different from some record of the other.
+spec fn Herd.stand_apart(self, first: Id, second: Id) -> Bool {
+  any id, record in @records {
+    any other, _ in record.differences {
+      (@current.get(id) == @current.get(first) and @current.get(other) == @current.get(second))
+        or (@current.get(id) == @current.get(second) and @current.get(other) == @current.get(first))
+    }
+  }
+}
+
+fn Herd.holds_difference(self, holder: Id, against: Id) -> Bool {
+  claim result == any id, record in @records {
+    any other, _ in record.differences {
+      @current.get(id) == holder and @current.get(other) == against
+    }
+  }
+
+  for id, record in @records {
+    for other, _ in record.differences {
+      if @current.get(id) == holder and @current.get(other) == against { return true }
+    }
+  }
+
+  false
+}
+
+pub type Merge = merged(kept: Id, retired: Id) | already_same | refused
+
+// Declares that two records are one animal.
+pub fn Herd.merge(edit self, first: Id, second: Id, review: Review) -> Merge {
+  require @records.has(first), @records.has(second)
+  claim (result is :refused) == (old self).stand_apart(first, second)
+  claim (result is :already_same) == ((old @current)[first] == (old @current)[second])
+  claim result is :merged(..) or identical(self, old self)
+
+  // It joins these two animals, and no others.
+  claim if result is :merged(kept, retired) {
+    ((kept == (old @current)[first] and retired == (old @current)[second])
+        or (kept == (old @current)[second] and retired == (old @current)[first]))
+      and every id, end in old @current {
+        @current.get(id) == if end == retired { kept } else { end }
+      }
+  }
+
+  // No sighting or judgment is added, lost or moved, apart from the one new link. The kept record
+  // only lists the retired one, so it's harmless to save that and then crash.
+  claim @records.size == (old @records).size
+  claim if result is :merged(kept, retired) {
+    every id, was in old @records {
+      @records.get(id) is some(now)
+        and if id == kept {
+          identical(now, Record { ..was, absorbed: now.absorbed })
+        } else if id == retired {
+          identical(now, Record { ..was, link: Link { to: kept, first, second, review } })
+        } else {
+          identical(now, was)
+        }
+    }
+  }
+
+  match @relation(first, second) {
+    :same => return :already_same
+    :different => return :refused
+    :undecided => {}
+  }
+
+  var kept = copy @current[first], retired = copy @current[second]
+  if @records[retired].precedes(@records[kept]) { swap(edit kept, edit retired) }
+  @records[kept].absorbed.add(retired)
+  @records[retired].link = Link { to: kept, first, second, review }
+  redirect(edit @current, retired, kept)
+  :merged(kept, retired)
+}
+
+fn redirect(edit current: Map<Id, Id>, retired: Id, kept: Id) {
+  claim every id: Id {
+    current.get(id) == if (old current).get(id) == retired { kept } else { (old current).get(id) }
+  }
+
+  for _, edit end in current {
+    if end == retired { end = kept }
+  }
+}
+
+pub type Separation = separated | already_different | refused
+
+// Declares that two records are different animals. Only the record `first` changes.
+pub fn Herd.separate(edit self, first: Id, second: Id, review: Review) -> Separation {
+  require @records.has(first), @records.has(second)
+  claim (result is :refused) == ((old @current)[first] == (old @current)[second])
+  claim result is :refused or @stand_apart(first, second)
+  claim result is :separated or identical(self, old self)
+  claim identical(@current, old @current) and @records.size == (old @records).size
+
+  // No sighting or judgment is added, lost or moved, apart from the one new difference.
+  claim every id, was in old @records {
+    @records.get(id) is some(now)
+      and identical(now, Record { ..was, differences: now.differences })
+      and every other: Id {
+        now.differences.get(other)
+          == if result is :separated and id == first and other == second {
+            review
+          } else {
+            was.differences.get(other)
+          }
+      }
+  }
+
+  match @relation(first, second) {
+    :same => return :refused
+    :different => return :already_different
+    :undecided => {}
+  }
+
+  @records[first].differences[second] = review
+  :separated
+}
 
 // Following one or more links never comes back to where it began, and never changes which current
 // record lies at the end.

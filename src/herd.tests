@@ -1,5 +1,5 @@
 import ./record { Link }
-import ./samples { review, seen }
+import ./samples { Model, Sample, Step, review, seen }
 
 fn forwarding(record: Record, to: Id) -> Record {
   Record { ..record, link: Link { to, first: record.id, second: to, review: review() } }
@@ -37,4 +37,41 @@ test "a difference within one animal is damage" {
   var a = listing(seen("A", 1), "B")
   a.differences["B"] = review()
   expect Herd.of([a, forwarding(seen("B", 2), "A")]) fails Damage { id: "A", .. }
+}
+
+fn sample_herd() -> Herd {
+  Herd.of(Sample.all.map(sample => seen(sample.id, sample.day)))
+}
+
+test "a merge is refused through other merges on both sides" {
+  var herd = sample_herd()
+  expect herd.separate("A", "C", review()) == :separated
+  expect herd.merge("A", "B", review()) == :merged("B", "A")
+  expect herd.merge("D", "C", review()) == :merged("D", "C")
+  expect herd.merge("B", "D", review()) == :refused
+  expect herd.merge("D", "B", review()) == :refused
+  expect herd.separate("D", "B", review()) == :already_different
+  expect herd.separate("B", "A", review()) == :refused
+}
+
+test "a record is the same animal as itself" {
+  var herd = sample_herd()
+  expect herd.merge("A", "A", review()) == :already_same
+  expect herd.separate("A", "A", review()) == :refused
+}
+
+test "judgments agree with the model, and their records read back" (steps: List<Step>) {
+  var herd = sample_herd(), model = Model {}
+  for step in steps {
+    is_accepted = if step.is_same {
+      herd.merge(step.first.id, step.second.id, review()) is not :refused
+    } else {
+      herd.separate(step.first.id, step.second.id, review()) is not :refused
+    }
+
+    expect is_accepted == model.accepts(step)
+    expect herd.head_count() == model.head_count()
+    for sample in Sample.all { expect herd.current[sample.id] == model.current(sample) }
+    expect Herd.of(herd.records.values()) == herd
+  }
 }

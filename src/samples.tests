@@ -9,3 +9,45 @@ pub fn seen(id: Id, day: Int) -> Record {
   date = time.Date.of(2027, 1, day) else panic("that day isn't in January")
   Record { id, sighting: Sighting { date, place: "Hoanib" } }
 }
+
+// There are few records, so that generated judgments often meet. Two pairs share a day, and the
+// days aren't in the order of the identifiers.
+pub table Sample | id: Id | day: Int {
+  a              | "A"    | 3
+  b              | "B"    | 1
+  c              | "C"    | 3
+  d              | "D"    | 2
+  e              | "E"    | 1
+  f              | "F"    | 9
+}
+
+pub data Step { is_same: Bool, first: Sample, second: Sample }
+
+// The spec in its plainest form: each sample wears its animal's label, and there are no links.
+pub data Model { labels: List<Int> = [0, 1, 2, 3, 4, 5], differences: List<Step> = [] }
+
+pub fn Model.are_same(self, first: Sample, second: Sample) -> Bool {
+  @labels[Int(first)] == @labels[Int(second)]
+}
+
+// Tries the step, and takes it back if a declared difference is then within one animal.
+pub fn Model.accepts(edit self, step: Step) -> Bool {
+  var next = copy self
+  if step.is_same {
+    (from, to) = (@labels[Int(step.first)], @labels[Int(step.second)])
+    next.labels = @labels.map(label => if label == from { to } else { label })
+  } else {
+    next.differences.push(step)
+  }
+
+  if next.differences.any(pair => next.are_same(pair.first, pair.second)) { return false }
+  self = next
+  true
+}
+
+pub fn Model.head_count(self) -> Int { Set.of(@labels).size }
+
+pub fn Model.current(self, sample: Sample) -> Id {
+  animal = Sample.all.filter(other => @are_same(sample, other))
+  animal.sorted_by(other => other.day)[0].id
+}
