@@ -1,5 +1,5 @@
 import ./record { Link }
-import ./samples { Model, Sample, Step, review, seen }
+import ./samples { Model, Sample, Step, review, sample_herd, seen }
 
 fn forwarding(record: Record, to: Id) -> Record {
   Record { ..record, link: Link { to, first: record.id, second: to, review: review() } }
@@ -37,10 +37,6 @@ test "a difference within one animal is damage" {
   var a = listing(seen("A", 1), "B")
   a.differences["B"] = review()
   expect Herd.of([a, forwarding(seen("B", 2), "A")]) fails Damage { id: "A", .. }
-}
-
-fn sample_herd() -> Herd {
-  Herd.of(Sample.all.map(sample => seen(sample.id, sample.day)))
 }
 
 test "a merge is refused through other merges on both sides" {

@@ -1,5 +1,6 @@
 // Records for the tests to share.
 import time
+import ./herd { Herd }
 import ./record { Id, Record, Review, Sighting }
 
 pub fn review() -> Review { Review { reviewer: "Ndapewa", at: Moment.epoch() } }
@@ -19,6 +20,10 @@ pub table Sample | id: Id | day: Int {
   d              | "D"    | 2
   e              | "E"    | 1
   f              | "F"    | 9
+}
+
+pub fn sample_herd() -> Herd {
+  Herd.of(Sample.all.map(sample => seen(sample.id, sample.day)))
 }
 
 pub data Step { is_same: Bool, first: Sample, second: Sample }

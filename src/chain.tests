@@ -1,0 +1,72 @@
+import ./record { Link, Record }
+import ./samples { Model, Sample, Step, review, sample_herd, seen }
+
+fn spelled(herd: Herd, from: Id, to: Id) -> Text {
+  chain = between(herd, from, to) else return "undecided"
+  chain.map(step => "{step.from}{if step.is_same { "=" } else { "/" }}{step.to}").join(" ")
+}
+
+test "a chain has the records that reviewers compared, and not the forwarding links" {
+  var herd = sample_herd()
+  _ = herd.merge("A", "B", review())
+  _ = herd.merge("A", "C", review())
+  _ = herd.separate("D", "C", review())
+  _ = herd.merge("D", "E", review())
+  expect spelled(herd, "B", "C") == "B=A A=C"
+  expect spelled(herd, "B", "E") == "B=A A=C C/D D=E"
+  expect spelled(herd, "E", "B") == "E=D D/C C=A A=B"
+  expect spelled(herd, "A", "A") == ""
+  expect spelled(herd, "A", "F") == "undecided"
+}
+
+test "of two differences, the nearer is shown" {
+  var herd = sample_herd()
+  _ = herd.separate("A", "F", review())
+  _ = herd.separate("C", "F", review())
+  _ = herd.merge("A", "B", review())
+  _ = herd.merge("B", "D", review())
+  _ = herd.merge("D", "C", review())
+  expect spelled(herd, "B", "F") == "B=A A/F"
+  expect spelled(herd, "D", "F") == "D=C C/F"
+}
+
+test "a link whose judgment is about other records is damage" {
+  link = Link { to: "A", first: "A", second: each("A", "Z"), review: review() }
+  herd =
+    Herd.of([Record { ..seen("A", 1), absorbed: Set.of(["B"]) }, Record { ..seen("B", 2), link }])
+  expect between(herd, "A", "B") fails Damage { .. }
+}
+
+test "whatever would be refused has an unbroken chain of judgments that were made" (
+  steps: List<Step>,
+  from: Sample,
+  to: Sample,
+) {
+  var herd = sample_herd(), model = Model {}
+  for number, step in steps {
+    numbered = Review { ..review(), note: "{number}" }
+    _ = model.accepts(step)
+    if step.is_same {
+      _ = herd.merge(step.first.id, step.second.id, numbered)
+    } else {
+      _ = herd.separate(step.first.id, step.second.id, numbered)
+    }
+  }
+
+  are_same = model.are_same(from, to)
+  are_different = not model.accepts(Step { is_same: true, first: from, second: to })
+  found = between(herd, from.id, to.id)
+  expect (found is not none) == (are_same or are_different)
+  chain = found else return
+
+  var at = from.id
+  for judgment in chain {
+    step = steps[judgment.review.note.to_int() else panic("each note is a number")]
+    expect Set.of([step.first.id, step.second.id]) == Set.of([judgment.from, judgment.to])
+    expect judgment.is_same == step.is_same and judgment.from == at
+    at = judgment.to
+  }
+
+  expect at == to.id
+  expect chain.count(judgment => not judgment.is_same) == if are_different { 1 } else { 0 }
+}
