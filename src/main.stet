@@ -4,8 +4,8 @@ import io
 import system
 import time
 import ./herd { Damage }
-import ./record { Id, Name, Sighting }
-import ./registry { NoRegistry }
+import ./record { Id, Name, Review, Sighting }
+import ./registry { NoRegistry, NoSuchRecord }
 import ./report { Report }
 
 // Counts giraffes from sightings that several reviewers match at once.
@@ -16,9 +16,11 @@ data Options {
 }
 
 type Command =
-  | init               // make an empty registry
-  | add(id: Id, Seen)  // open a record for a sighting
-  | count              // print the head count
+  | init                                         // make an empty registry
+  | add(id: Id, Seen)                            // open a record for a sighting
+  | same(first: Id, second: Id, Signature)       // merge two records as one animal
+  | different(first: Id, second: Id, Signature)  // declare two records different animals
+  | count                                        // print the head count
 
 data Seen {
   date: time.Date,  // the day of the sighting, such as 2027-01-05
@@ -26,8 +28,16 @@ data Seen {
   note: Text = "",  // anything else, such as a photo's name
 }
 
+data Signature {
+  reviewer: Name,   // who is making the judgment
+  note: Text = "",  // what it's based on
+}
+
 Options is cli.Cli { registry as "-r --registry FOLDER", command as "COMMAND" }
 Seen is cli.Cli
+Signature is cli.Cli { reviewer as "--by NAME" }
+
+fn Signature.review(self) -> Review { Review { reviewer: @reviewer, at: Clock.now(), note: @note } }
 
 const exit_refused: u8 = 1
 const exit_mistake: u8 = 2
@@ -45,6 +55,14 @@ fn run(options: Options) -> Report {
       sighting = Sighting { date: seen.date, place: seen.place, note: seen.note }
       report.addition(id, shared_records.add(id, sighting))
     }
+    :same(first, second, signature) => {
+      (outcome, animals) = shared_records.merge(first, second, signature.review())
+      report.merge(animals, first, second, outcome)
+    }
+    :different(first, second, signature) => {
+      (outcome, animals) = shared_records.separate(first, second, signature.review())
+      report.separation(animals, first, second, outcome)
+    }
     :count => report.head_count(shared_records.whole_herd())
   }
 }
@@ -59,6 +77,7 @@ fn main() -> u8 {
     return match e {
       NoRegistry(missing) =>
         complain(exit_mistake, "there's no registry in {missing.folder}. To make one, run init")
+      NoSuchRecord(unknown) => complain(exit_mistake, "there's no record {unknown.id}")
       Damage(damage) =>
         complain(exit_failed, "the registry is damaged: record {damage.id} {damage.problem}")
       io.Error(failure) if failure.reason is :busy =>

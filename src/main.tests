@@ -1,6 +1,8 @@
 // These tests run the real main on a simulated machine.
+import time
 import server/scenarios {
-  CommandResult, check_all_or_nothing, check_concurrent, read_file, run_command, write_file,
+  CommandResult, check_all_or_nothing, check_concurrent, read_file, remove_file, run_command,
+  write_file,
 }
 import ./samples { Sample }
 
@@ -92,4 +94,71 @@ test "whatever fails, a sighting is added or it isn't" with scenarios {
   with_samples(() => check_all_or_nothing("add G --date 2027-01-03 --place Hoanib", reads: [
     "count",
   ]))
+}
+
+fn today() -> Text { "{time.date(Clock.now())}" }
+
+test "an indirect merge is refused, with the chain of judgments" with scenarios {
+  with_samples(() => {
+    expect output_of("different A C --by Uapi --note 'seen together'")
+      == "Recorded: A and C are different animals.\n"
+    expect output_of("same A B --by Ndapewa") == "Merged: A now forwards to B.\n"
+    expect output_of("same D C --by Tangeni") == "Merged: C now forwards to D.\n"
+    chain = """
+      B and D are different animals.
+        B is the same as A     Ndapewa  {today()}
+        A is different from C  Uapi     {today()}  seen together
+        C is the same as D     Tangeni  {today()}
+
+      """
+    expect run_command("same B D --by Uapi")
+      == CommandResult { exit_code: 1, stdout: "Refused: {chain}" }
+    expect output_of("different B D --by Uapi") == "Already known: {chain}"
+    expect output_of("count") == "4 giraffes in 6 sightings\n"
+  })
+}
+
+test "retired identifiers still work, and one animal can't be declared two" with scenarios {
+  with_samples(() => {
+    _ = output_of("same F C --by Uapi")
+    expect output_of("same F D --by Uapi") == "Merged: C now forwards to D.\n"
+    expect output_of("same E F --by Uapi") == "Merged: D now forwards to E.\n"
+    chain = "E and F are the same animal.\n  E is the same as F  Uapi  {today()}\n"
+    expect output_of("same E F --by Uapi") == "Already known: {chain}"
+    expect run_command("different E F --by Uapi")
+      == CommandResult { exit_code: 1, stdout: "Refused: {chain}" }
+    expect run_command("different A A --by Uapi")
+      == CommandResult { exit_code: 1, stdout: "Refused: A and A are the same animal.\n" }
+  })
+}
+
+test "an unknown record is a mistake" with scenarios {
+  with_samples(() => {
+    expect run_command("{each("same", "different")} {each("A Z", "Z A")} --by Uapi")
+      == CommandResult { exit_code: 2, stderr: "giraffe: there's no record Z\n" }
+  })
+}
+
+test "no merge goes ahead if a record that might forbid it is missing" with scenarios {
+  with_samples(() => {
+    _ = output_of("different A C --by Uapi")
+    _ = output_of("same A B --by Uapi")
+    remove_file("giraffes/records/A.json")
+    expect run_command("same B C --by Uapi") == CommandResult {
+      exit_code: 3,
+      stderr: "giraffe: the registry is damaged: record A is missing\n",
+    }
+  })
+}
+
+test "links that were edited into a loop don't hang a command" with scenarios {
+  with_samples(() => {
+    _ = output_of("same A B --by Uapi")
+    saved = read_file("giraffes/records/A.json") else panic("A was added")
+    write_file("giraffes/records/A.json", saved.replace(`"to":"B"`, `"to":"A"`))
+    expect run_command(each("same A C --by Uapi", "count")) == CommandResult {
+      exit_code: 3,
+      stderr: "giraffe: the registry is damaged: record A forwards to A, which isn't an earlier record\n",
+    }
+  })
 }

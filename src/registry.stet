@@ -7,13 +7,14 @@
 // records/, and then records by identifier. The kernel releases those of a process that dies.
 import io
 import json
-import ./herd { Damage, Herd }
-import ./record { Id, Record, Sighting }
+import ./herd { Damage, Herd, Merge, Separation }
+import ./record { Id, Record, Review, Sighting }
 
 // `wait` is how long to wait for any one lock.
 pub type Registry { folder: Path, wait: Duration }
 
 pub data NoRegistry { folder: Text }
+pub data NoSuchRecord { id: Id }
 
 // Leaves a registry that's already there as it is.
 pub fn create(folder: Path) {
@@ -44,6 +45,38 @@ pub fn Registry.add(self, id: Id, sighting: Sighting) -> Addition {
   :added
 }
 
+// Declares that two records are one animal. Returns their animals as it left them, too.
+pub fn Registry.merge(self, first: Id, second: Id, review: Review) -> (Merge, Herd) {
+  // A link is only saved once the record that it leads to has been saved with it listed.
+  claim before Registry.save(_, record) {
+    if record.link is some(link) {
+      any Registry.save(_, kept) returned _ { kept.id == link.to and kept.absorbed.has(record.id) }
+    }
+  }
+
+  var turn = @take_turn(first, second)
+  @settle()
+  outcome = turn.herd.merge(first, second, review)
+  if outcome is :merged(kept, retired) {
+    @save(turn.herd.records[kept])
+
+    // The merge happens when this file is renamed into place. No sighting moves, so a crash before
+    // then leaves nothing to repair.
+    @save(turn.herd.records[retired])
+  }
+
+  (outcome, turn.herd)
+}
+
+// Declares that two records are different animals. Returns their animals as it left them, too.
+pub fn Registry.separate(self, first: Id, second: Id, review: Review) -> (Separation, Herd) {
+  var turn = @take_turn(first, second)
+  @settle()
+  outcome = turn.herd.separate(first, second, review)
+  if outcome is :separated { @save(turn.herd.records[first]) }
+  (outcome, turn.herd)
+}
+
 // Reads every record as it is at one moment, while other commands wait.
 pub fn Registry.whole_herd(self) -> Herd {
   _records = @lock_records(shared: false)
@@ -53,10 +86,75 @@ pub fn Registry.whole_herd(self) -> Herd {
     if name.starts_with(".") { continue }
     stem = name.strip_suffix(".json") else continue
     id = Id.of(stem) else fail io.error("{@folder}/records/{name}", :invalid)
-    found.push(@find(id) else fail Damage { id, problem: "disappeared while it was being read" })
+    found.push(@load(id))
   }
 
   Herd.of(found)
+}
+
+// One or two animals, which no other command can change until this is dropped.
+type Turn { herd: Herd, records_lock: io.Lock, record_locks: List<io.File> }
+
+fn Registry.take_turn(self, first: Id, second: Id) -> Turn {
+  records_lock = @lock_records(shared: true)
+  loop {
+    var ids: List<Id> = [@follow(first), @follow(second)]
+    ids.sort()
+    ids.dedup()
+    record_locks = @lock_in_order(ids)
+
+    // If either was merged elsewhere before we got its lock, then we hold the wrong lock. It has to
+    // be dropped first, since the right one may come earlier in the order. Each time around, some
+    // other merge has finished, so this can't go on forever.
+    currents = ids.map(id => @load(id))
+    if currents.any(record => record.link is not none) { continue }
+
+    herd = Herd.of(@with_absorbed(currents))
+    for id in [first, second] {
+      if not herd.records.has(id) {
+        fail Damage { id, problem: "leads to a record that doesn't list it" }
+      }
+    }
+
+    return Turn { herd, records_lock, record_locks }
+  }
+}
+
+// Follows forwarding links to a record that was current a moment ago. This needs no lock, since a
+// link never changes once it's written.
+fn Registry.follow(self, id: Id) -> Id {
+  var record = @find(id) else fail NoSuchRecord { id }
+  while record.link is some(link) {
+    target = @load(link.to)
+    if not target.precedes(record) {
+      fail Damage { id: record.id, problem: "forwards to {link.to}, which isn't an earlier record" }
+    }
+
+    record = target
+  }
+
+  record.id
+}
+
+// Adds every record that forwards to one of these, directly or not.
+fn Registry.with_absorbed(self, take waiting: List<Record>) -> List<Record> {
+  var found = List<Record>()
+  while waiting.pop() is some(record) {
+    for id in record.absorbed {
+      listed = @load(id)
+      if listed.link is some(link) and link.to == record.id { waiting.push(listed) }
+    }
+
+    found.push(record)
+  }
+
+  found
+}
+
+fn Registry.lock_in_order(self, ids: [Id]) -> List<io.File> {
+  proved require every i in 1..ids.size { ids[i - 1] < ids[i] }
+
+  ids.map(id => @lock_record(id))
 }
 
 // Commands about one or two animals share this lock, and one that reads them all holds it alone.
@@ -90,6 +188,11 @@ fn Registry.find(self, id: Id) -> Record? {
   }
 
   record
+}
+
+// Reads a record that's known to have existed. No command removes one.
+fn Registry.load(self, id: Id) -> Record {
+  @find(id) else fail Damage { id, problem: "is missing" }
 }
 
 fn Registry.save(self, record: Record) { io.save(@path_of(record.id), json.encode(record) + "\n") }

@@ -1,6 +1,9 @@
 // The words that a command prints.
 import printf
-import ./herd { Herd }
+import time
+import unicode
+import ./chain
+import ./herd { Herd, Merge, Separation }
 import ./record { Id }
 import ./registry { Addition }
 
@@ -17,6 +20,48 @@ pub fn addition(id: Id, outcome: Addition) -> Report {
       refusal("{id} already names another sighting, on {other.date} at {place}.\n")
     }
   }
+}
+
+pub fn merge(herd: Herd, first: Id, second: Id, outcome: Merge) -> Report {
+  match outcome {
+    :merged(kept, retired) => Report { text: "Merged: {retired} now forwards to {kept}.\n" }
+    :already_same => Report { text: "Already known: {relation(herd, first, second)}" }
+    :refused => refusal(relation(herd, first, second))
+  }
+}
+
+pub fn separation(herd: Herd, first: Id, second: Id, outcome: Separation) -> Report {
+  match outcome {
+    :separated => Report { text: "Recorded: {first} and {second} are different animals.\n" }
+    :already_different => Report { text: "Already known: {relation(herd, first, second)}" }
+    :refused => refusal(relation(herd, first, second))
+  }
+}
+
+// Says what's known about two records, followed by the judgments that show it.
+fn relation(herd: Herd, first: Id, second: Id) -> Text {
+  judgments = chain.between(herd, first, second) else return "{first} and {second} are undecided.\n"
+  verdict = if judgments.all(judgment => judgment.is_same) {
+    "the same animal"
+  } else {
+    "different animals"
+  }
+
+  rows = judgments.map(judgment => judgment_row(judgment))
+  "{first} and {second} are {verdict}.\n{unicode.format_table(rows, [])}"
+}
+
+// The empty cell indents the row.
+fn judgment_row(judgment: chain.Judgment) -> List<Text> {
+  verb = if judgment.is_same { "is the same as" } else { "is different from" }
+  review = judgment.review
+  [
+    "",
+    "{judgment.from} {verb} {judgment.to}",
+    review.reviewer,
+    "{time.date(review.at)}",
+    review.note,
+  ]
 }
 
 pub fn head_count(herd: Herd) -> Report {
