@@ -21,6 +21,8 @@ type Command =
   | same(first: Id, second: Id, Signature)       // merge two records as one animal
   | different(first: Id, second: Id, Signature)  // declare two records different animals
   | count                                        // print the head count
+  | history(id: Id?)                             // list the sightings of one animal, or of each
+  | why(first: Id, second: Id)                   // show the judgments that relate two records
 
 data Seen {
   date: time.Date,  // the day of the sighting, such as 2027-01-05
@@ -64,6 +66,11 @@ fn run(options: Options) -> Report {
       report.separation(animals, first, second, outcome)
     }
     :count => report.head_count(shared_records.whole_herd())
+    :history(some(id)) => Report { text: report.histories(shared_records.animals(id, id)) }
+    :history(none) => Report { text: report.histories(shared_records.whole_herd()) }
+    :why(first, second) => Report {
+      text: report.relation(shared_records.animals(first, second), first, second),
+    }
   }
 }
 

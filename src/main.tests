@@ -4,7 +4,7 @@ import server/scenarios {
   CommandResult, check_all_or_nothing, check_concurrent, read_file, remove_file, run_command,
   write_file,
 }
-import ./samples { Sample }
+import ./samples { Model, Sample, Step }
 
 // Runs a command that has to succeed, and returns what it printed.
 fn output_of(arguments: Str) -> Text {
@@ -160,5 +160,59 @@ test "links that were edited into a loop don't hang a command" with scenarios {
       exit_code: 3,
       stderr: "giraffe: the registry is damaged: record A forwards to A, which isn't an earlier record\n",
     }
+  })
+}
+
+test "any of an animal's identifiers gives its history, in order of date" with scenarios {
+  with_samples(() => {
+    _ = output_of("add G --date 2027-01-02 --place 'Okongwe\nriver' --note 'with a calf'")
+    _ = output_of("same A G --by Uapi")
+    _ = output_of("same A B --by Uapi")
+    expect output_of("history {each("A", "B", "G")}") == """
+      B: 3 sightings
+        2027-01-01  B  Hoanib
+        2027-01-02  G  Okongwe\u{fffd}river  with a calf
+        2027-01-03  A  Hoanib
+
+      """
+  })
+}
+
+test "why explains two records, and changes nothing" with scenarios {
+  with_samples(() => {
+    _ = output_of("different A C --by Uapi")
+    expect output_of("why C A")
+      == "C and A are different animals.\n  C is different from A  Uapi  {today()}\n"
+    expect output_of("why A B") == "A and B are undecided.\n"
+    expect output_of("count") == "6 giraffes in 6 sightings\n"
+  })
+}
+
+fn command_for(step: Step) -> Text {
+  "{if step.is_same { "same" } else { "different" }} {step.first.id} {step.second.id} --by Uapi"
+}
+
+// What `history` should print.
+fn histories_of(model: Model) -> Text {
+  by_day = Sample.all.sorted_by(sample => sample.day)
+  by_day
+    .filter(sample => model.current(sample) == sample.id)
+    .map(current => {
+      animal = by_day.filter(sample => model.are_same(sample, current))
+      rows = animal.map(sample => "  2027-01-0{sample.day}  {sample.id}  Hoanib\n")
+      "{current.id}: {animal.size.with_noun("sighting")}\n{rows.join("")}"
+    })
+    .join("\n")
+}
+
+test "the commands agree with the model" (steps: List<Step>) with scenarios {
+  with_samples(() => {
+    var model = Model {}
+    for step in steps {
+      expect run_command(command_for(step)).exit_code == if model.accepts(step) { 0 } else { 1 }
+    }
+
+    expect output_of("history") == histories_of(model)
+    expect output_of("count") == "{model.head_count().with_noun("giraffe")} in 6 sightings\n"
   })
 }

@@ -77,6 +77,9 @@ pub fn Registry.separate(self, first: Id, second: Id, review: Review) -> (Separa
   (outcome, turn.herd)
 }
 
+// Reads the animals of two records as they are at one moment.
+pub fn Registry.animals(self, first: Id, second: Id) -> Herd { @take_turn(first, second).herd }
+
 // Reads every record as it is at one moment, while other commands wait.
 pub fn Registry.whole_herd(self) -> Herd {
   _records = @lock_records(shared: false)

@@ -4,7 +4,7 @@ import time
 import unicode
 import ./chain
 import ./herd { Herd, Merge, Separation }
-import ./record { Id }
+import ./record { Id, Record }
 import ./registry { Addition }
 
 pub data Report { text: Text, is_refusal: Bool = false }
@@ -39,7 +39,7 @@ pub fn separation(herd: Herd, first: Id, second: Id, outcome: Separation) -> Rep
 }
 
 // Says what's known about two records, followed by the judgments that show it.
-fn relation(herd: Herd, first: Id, second: Id) -> Text {
+pub fn relation(herd: Herd, first: Id, second: Id) -> Text {
   judgments = chain.between(herd, first, second) else return "{first} and {second} are undecided.\n"
   verdict = if judgments.all(judgment => judgment.is_same) {
     "the same animal"
@@ -67,4 +67,19 @@ fn judgment_row(judgment: chain.Judgment) -> List<Text> {
 pub fn head_count(herd: Herd) -> Report {
   giraffes = herd.head_count().with_noun("giraffe")
   Report { text: "{giraffes} in {herd.records.size.with_noun("sighting")}\n" }
+}
+
+// Lists the sightings of every animal in the herd.
+pub fn histories(herd: Herd) -> Text {
+  herd.animals().map(records => history(herd, records)).join("\n")
+}
+
+fn history(herd: Herd, records: [Record]) -> Text {
+  rows = records.map(record => sighting_row(record))
+  title = "{herd.current[records[0].id]}: {records.size.with_noun("sighting")}"
+  "{title}\n{unicode.format_table(rows, [])}"
+}
+
+fn sighting_row(record: Record) -> List<Text> {
+  ["", "{record.sighting.date}", record.id, record.sighting.place, record.sighting.note]
 }
