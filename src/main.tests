@@ -1,8 +1,9 @@
 // These tests run the real main on a simulated machine.
+import tasks
 import time
 import server/scenarios {
-  CommandResult, check_all_or_nothing, check_concurrent, read_file, remove_file, run_command,
-  write_file,
+  CommandResult, check_all_or_nothing, check_concurrent, power_loss, read_file, remove_file,
+  run_command, write_file,
 }
 import ./samples { Model, Sample, Step }
 
@@ -214,5 +215,112 @@ test "the commands agree with the model" (steps: List<Step>) with scenarios {
 
     expect output_of("history") == histories_of(model)
     expect output_of("count") == "{model.head_count().with_noun("giraffe")} in 6 sightings\n"
+  })
+}
+
+const state_reads: List<Text> = ["history", "why A C", "why B D", "why A E", "why D E"]
+
+// A and C are different, and each has been merged into an earlier record: A into B, and C into D.
+// So E may join either animal, but not both.
+fn with_two_rivals(scene: fn()) {
+  with_samples(() => {
+    _ = output_of("different A C --by Uapi")
+    _ = output_of("same A B --by Uapi")
+    _ = output_of("same C D --by Uapi")
+    scene()
+  })
+}
+
+table Race              | first: Str                | second: Str {
+  rival_merges          | "same A F --by Uapi"      | "same F C --by Ndapewa"
+  retired_while_waiting | "same C F --by Uapi"      | "same D E --by Ndapewa"
+  opposite_orders       | "same A E --by Uapi"      | "same E A --by Uapi"
+  merge_and_difference  | "same A E --by Uapi"      | "different E B --by Ndapewa"
+  difference_and_merge  | "different C F --by Uapi" | "same F D --by Ndapewa"
+  difference_on_retired | "different D F --by Uapi" | "same C E --by Ndapewa"
+  two_differences       | "different A E --by Uapi" | "different A F --by Ndapewa"
+  history_and_merge     | "history C"               | "same D E --by Ndapewa"
+  merge_and_histories   | "same D E --by Uapi"      | "history"
+  histories_and_merge   | "history"                 | "same F A --by Ndapewa"
+}
+
+test "two commands at once act as if one ran after the other" with scenarios {
+  set_time_limit(120s)
+  race = each(Race.all)
+  with_two_rivals(
+    () => check_concurrent(race.first, race.second, reads: state_reads + ["why A F", "why C F"])
+  )
+}
+
+// Each pair of these merges is fine, and only the three together would join A and C.
+test "of three merges at once that would join two rivals, exactly one is refused" with scenarios {
+  with_two_rivals(() => {
+    merges = ["same A E --by Uapi", "same E F --by Ndapewa", "same F C --by Tangeni"]
+    exit_codes = simulate(only: [], () => {
+      tasks.map_index(merges.size, index => run_command(merges[index]).exit_code)
+    })
+
+    expect exit_codes.sorted() == [0, 0, 1]
+    expect output_of("count") == "2 giraffes in 6 sightings\n"
+    expect output_of("why A C").starts_with("A and C are different animals.")
+  })
+}
+
+test "merges in a ring neither deadlock nor make a loop" with scenarios {
+  with_samples(() => {
+    merges = ["same A B --by Uapi", "same B C --by Ndapewa", "same C A --by Tangeni"]
+    outputs =
+      simulate(only: [], () => tasks.map_index(merges.size, index => output_of(merges[index])))
+    expect outputs.count(output => output.starts_with("Merged")) == 2
+    for id in ["A", "B", "C"] {
+      expect output_of("history {id}").starts_with("B: 3 sightings\n")
+    }
+  })
+}
+
+test "whatever fails, a judgment is made whole or not at all" with scenarios {
+  set_time_limit(120s)
+  command = each("same C E --by Uapi", "different A E --by Uapi")
+  with_two_rivals(() => check_all_or_nothing(command, reads: state_reads))
+}
+
+// The crash may leave F listed in B with no link. F then goes to B's rival if it's still free.
+test "an interrupted merge doesn't confuse a later, different one" with scenarios {
+  set_time_limit(120s)
+  with_two_rivals(() => {
+    interrupted = simulate(() => run_command("same A F --by Uapi"))
+    has_merged = output_of("history F").starts_with("B:")
+    expect has_merged or interrupted.exit_code != 0
+    expect run_command("same C F --by Ndapewa").exit_code == if has_merged { 1 } else { 0 }
+    power_loss()
+
+    var model = Model {}
+    for (first, second) in [
+      (Sample.a, Sample.b),
+      (:c, :d),
+      (if has_merged { :a } else { :c }, :f),
+    ] {
+      expect model.accepts(Step { is_same: true, first, second })
+    }
+
+    expect output_of("history") == histories_of(model)
+    expect output_of("history A").contains("F") == has_merged
+  })
+}
+
+test "whatever fails during rival merges, the rivals stay apart and each sighting shows once"
+    with scenarios {
+  set_time_limit(120s)
+  with_two_rivals(() => {
+    merges = ["same A F --by Uapi", "same F C --by Ndapewa"]
+    exit_codes =
+      simulate(() => tasks.map_index(merges.size, index => run_command(merges[index]).exit_code))
+    power_loss()
+
+    expect output_of("why A C").starts_with("A and C are different animals.")
+    expect exit_codes[0] != 0 or output_of("history F").starts_with("B:")
+    expect exit_codes[1] != 0 or output_of("history F").starts_with("D:")
+    histories = output_of("history")
+    for sample in Sample.all { expect histories.count("  {sample.id}  Hoanib") == 1 }
   })
 }

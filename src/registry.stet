@@ -55,7 +55,6 @@ pub fn Registry.merge(self, first: Id, second: Id, review: Review) -> (Merge, He
   }
 
   var turn = @take_turn(first, second)
-  @settle()
   outcome = turn.herd.merge(first, second, review)
   if outcome is :merged(kept, retired) {
     @save(turn.herd.records[kept])
@@ -71,7 +70,6 @@ pub fn Registry.merge(self, first: Id, second: Id, review: Review) -> (Merge, He
 // Declares that two records are different animals. Returns their animals as it left them, too.
 pub fn Registry.separate(self, first: Id, second: Id, review: Review) -> (Separation, Herd) {
   var turn = @take_turn(first, second)
-  @settle()
   outcome = turn.herd.separate(first, second, review)
   if outcome is :separated { @save(turn.herd.records[first]) }
   (outcome, turn.herd)
@@ -83,6 +81,7 @@ pub fn Registry.animals(self, first: Id, second: Id) -> Herd { @take_turn(first,
 // Reads every record as it is at one moment, while other commands wait.
 pub fn Registry.whole_herd(self) -> Herd {
   _records = @lock_records(shared: false)
+  @settle()
   var found = List<Record>()
   for name in io.list_names("{@folder}/records") {
     // This skips what an interrupted save or an editor has left behind.
@@ -112,6 +111,7 @@ fn Registry.take_turn(self, first: Id, second: Id) -> Turn {
     currents = ids.map(id => @load(id))
     if currents.any(record => record.link is not none) { continue }
 
+    @settle()
     herd = Herd.of(@with_absorbed(currents))
     for id in [first, second] {
       if not herd.records.has(id) {
@@ -177,7 +177,7 @@ fn Registry.lock_record(self, id: Id) -> io.File {
 }
 
 // A command that was killed may have left a save that can be read, but that a power cut would undo.
-// This makes it durable, before anything is built on it or reported as done.
+// This makes it durable, before anything is built on it or shown.
 fn Registry.settle(self) { io.sync("{@folder}/records") }
 
 fn Registry.find(self, id: Id) -> Record? {
