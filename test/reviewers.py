@@ -1,0 +1,121 @@
+#!/usr/bin/env python3
+"""Runs real reviewers against real locks: held up on purpose, in a crowd, and killed midway."""
+import fcntl
+import os
+import random
+import subprocess
+import time
+from concurrent.futures import ThreadPoolExecutor
+
+
+def start(registry, *arguments):
+    command = [os.environ["PROGRAM"], "-r", registry, *arguments]
+    return subprocess.Popen(command, stdout=subprocess.PIPE, stderr=subprocess.PIPE, text=True)
+
+
+def finish(process, exit_code=0):
+    output, errors = process.communicate(timeout=120)
+    assert process.returncode == exit_code, (process.args, process.returncode, output, errors)
+    return output
+
+
+def run(registry, *arguments, exit_code=0):
+    return finish(start(registry, *arguments), exit_code)
+
+
+def make_registry(registry, ids):
+    run(registry, "init")
+    for id in ids:
+        run(registry, "add", id, "--date", "2027-01-05", "--place", "Hoanib")
+
+
+def is_locked(path):
+    descriptor = os.open(path, os.O_RDONLY)
+    try:
+        fcntl.flock(descriptor, fcntl.LOCK_EX | fcntl.LOCK_NB)
+        return False
+    except BlockingIOError:
+        return True
+    finally:
+        os.close(descriptor)
+
+
+def wait_until_locked(path):
+    deadline = time.monotonic() + 60
+    while not is_locked(path):
+        assert time.monotonic() < deadline, f"nobody locked {path}"
+        time.sleep(0.01)
+
+
+def a_held_lock_stops_only_its_own_animal():
+    make_registry("held", "ABCD")
+    with open("held/locks/B") as lock:
+        fcntl.flock(lock, fcntl.LOCK_EX)
+        run("held", "--wait", "100ms", "same", "A", "B", "--by", "Uapi", exit_code=4)
+
+        # Whichever is named first, A is locked first.
+        waiting = start("held", "same", "B", "A", "--by", "Uapi")
+        wait_until_locked("held/locks/A")
+        run("held", "same", "C", "D", "--by", "Ndapewa")
+        assert waiting.poll() is None
+    assert finish(waiting) == "Merged: B now forwards to A.\n"
+
+
+def a_head_count_waits_for_merges_and_new_ones_wait_for_it():
+    make_registry("counted", "AB")
+    merge_under_way = os.open("counted/records", os.O_RDONLY)
+    fcntl.flock(merge_under_way, fcntl.LOCK_SH)
+    count = start("counted", "count")
+    wait_until_locked("counted/locks")
+    run("counted", "--wait", "100ms", "same", "A", "B", "--by", "Uapi", exit_code=4)
+    os.close(merge_under_way)
+    assert finish(count) == "2 giraffes in 2 sightings\n"
+
+
+def animals_in(registry, ids):
+    """Returns each identifier's current record, having checked that each sighting shows once."""
+    shown = []
+    for history in run(registry, "history").split("\n\n"):
+        title, *rows = history.splitlines()
+        shown += [(row.split()[1], title.split(":")[0]) for row in rows]
+    assert sorted(id for id, _ in shown) == sorted(ids)
+    return dict(shown)
+
+
+def a_crowd_with_kills_breaks_no_rule(seed):
+    registry = f"crowd{seed}"
+    ids = [f"G{number}" for number in range(40)]
+    make_registry(registry, ids)
+
+    def review(number):
+        chance = random.Random(f"{seed} {number}")
+        if number % 25 == 0:
+            animals_in(registry, ids)
+        verdict = "different" if chance.random() < 0.3 else "same"
+        pair = chance.sample(ids, 2)
+        process = start(registry, verdict, *pair, "--by", "Uapi")
+        is_killed = chance.random() < 0.3
+        if is_killed:
+            time.sleep(chance.uniform(0, 0.02))
+            process.kill()
+        _, errors = process.communicate(timeout=120)
+        assert process.returncode in ((0, 1, -9) if is_killed else (0, 1)), errors
+        return verdict, pair, process.returncode
+
+    with ThreadPoolExecutor(8) as reviewers:
+        outcomes = list(reviewers.map(review, range(150)))
+
+    current = animals_in(registry, ids)
+    for verdict, (first, second), exit_code in outcomes:
+        if exit_code != -9:
+            are_same = (verdict == "same") == (exit_code == 0)
+            assert (current[first] == current[second]) == are_same, (seed, verdict, first, second)
+    for id in ids:
+        assert run(registry, "history", id).startswith(current[id] + ":")
+    assert run(registry, "count").startswith(f"{len(set(current.values()))} giraffe")
+
+
+a_held_lock_stops_only_its_own_animal()
+a_head_count_waits_for_merges_and_new_ones_wait_for_it()
+for seed in range(4):
+    a_crowd_with_kills_breaks_no_rule(seed)
