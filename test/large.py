@@ -1,0 +1,54 @@
+#!/usr/bin/env python3
+"""Runs each command on 50,000 sightings, of which two animals have 10,000 each.
+
+One animal's links form a single chain, and the other's all lead straight to its current record.
+The files are written directly, since a command for each would take minutes.
+"""
+import json
+import os
+import subprocess
+import time
+
+SIZE = 10_000
+REVIEW = {"reviewer": "Uapi", "at": "2027-01-06T08:00:00Z"}
+
+
+def run(*arguments, exit_code=0):
+    began = time.monotonic()
+    outcome = subprocess.run([os.environ["PROGRAM"], *arguments], capture_output=True, text=True)
+    assert outcome.returncode == exit_code, (arguments, outcome.returncode, outcome.stderr)
+    print(f"{time.monotonic() - began:.2f} s", *arguments)
+    return outcome.stdout.splitlines()
+
+
+def write(id, to=None, absorbed=()):
+    record = {"id": id, "sighting": {"date": "2027-01-05", "place": "Hoanib"}, "absorbed": absorbed}
+    if to:
+        record["link"] = {"to": to, "first": id, "second": to, "review": REVIEW}
+    with open(f"giraffes/records/{id}.json", "w") as file:
+        json.dump(record, file)
+
+
+run("init")
+chain = [f"C{number:05}" for number in range(SIZE)]
+for index, id in enumerate(chain):
+    write(id, to=chain[index - 1] if index else None, absorbed=chain[index + 1 : index + 2])
+
+star = [f"S{number:05}" for number in range(SIZE)]
+write(star[0], absorbed=star[1:])
+for id in star[1:]:
+    write(id, to=star[0])
+
+for number in range(3 * SIZE):
+    write(f"L{number}")
+
+assert run("count") == ["30,002 giraffes in 50,000 sightings"]
+assert run("add", "N", "--date", "2027-01-06", "--place", "Purros") == ["Added N."]
+assert run("same", "N", chain[-1], "--by", "Uapi") == [f"Merged: N now forwards to {chain[0]}."]
+run("different", chain[0], star[-1], "--by", "Uapi")
+
+# A title, N's merge, the links of the chain, the difference and two links of the star.
+assert len(run("same", "N", star[1], "--by", "Uapi", exit_code=1)) == 1 + 1 + (SIZE - 1) + 1 + 2
+assert len(run("why", chain[0], "N")) == 1 + SIZE
+assert run("history", "N")[0] == f"{chain[0]}: 10,001 sightings"
+assert sum("2027-01-" in line for line in run("history")) == 50_001
