@@ -42,10 +42,12 @@ pub data Damage { id: Id, problem: Text }
 
 // Checks records that were read from files, and follows their links.
 pub fn Herd.of(take found: List<Record>) -> Herd {
+  claim if succeeds { result.records.size == (old found).size }
+
   found.sort_by(record => (record.sighting.date, record.id[..]))
   var records = Map<Id, Record>(), current = Map<Id, Id>()
-  for record in take found {
-    invariant links_are_sound(records, current)
+  for index, record in take found {
+    invariant links_are_sound(records, current) and records.size == index
 
     admit(edit records, edit current, record)
   }
@@ -58,6 +60,7 @@ pub fn Herd.of(take found: List<Record>) -> Herd {
 fn admit(edit records: Map<Id, Record>, edit current: Map<Id, Id>, take record: Record) {
   proved require links_are_sound(records, current)
   claim links_are_sound(records, current)
+  claim if succeeds { records.size == (old records).size + 1 }
 
   id = copy record.id
   if records.has(id) { fail Damage { id, problem: "was found twice" } }

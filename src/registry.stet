@@ -54,6 +54,12 @@ pub fn Registry.merge(self, first: Id, second: Id, review: Review) -> (Merge, He
     }
   }
 
+  claim if succeeds and result.0 is :merged(kept, retired) {
+    any Registry.save(_, record) returned _ {
+      record.id == retired and record.link is some(link) and link.to == kept
+    }
+  }
+
   var turn = @take_turn(first, second)
   outcome = turn.herd.merge(first, second, review)
   if outcome is :merged(kept, retired) {
@@ -69,6 +75,12 @@ pub fn Registry.merge(self, first: Id, second: Id, review: Review) -> (Merge, He
 
 // Declares that two records are different animals. Returns their animals as it left them, too.
 pub fn Registry.separate(self, first: Id, second: Id, review: Review) -> (Separation, Herd) {
+  claim if succeeds and result.0 is :separated {
+    any Registry.save(_, record) returned _ {
+      record.id == first and record.differences.has(second)
+    }
+  }
+
   var turn = @take_turn(first, second)
   outcome = turn.herd.separate(first, second, review)
   if outcome is :separated { @save(turn.herd.records[first]) }
