@@ -16,3 +16,15 @@
 4. A judgment that was reported as recorded is never forgotten.
 5. A judgment is refused only if earlier ones contradict it, and the refusal shows their chain.
 6. Reviewers never deadlock, and commands that run at once act as if they ran one after another.
+
+## Other rules
+- Of two records with sightings on the same day, a merge keeps the identifier that sorts first.
+- An identifier is case-sensitive, and has 1 to 200 ASCII letters, digits, dots, dashes or
+  underscores, led by a letter or a digit, since it names a file.
+- Adding a sighting again with the same details changes nothing. With other details, it's refused.
+- A judgment that already follows from earlier ones succeeds and shows their chain, but isn't saved.
+- A record is the same animal as itself, so declaring it different from itself is refused.
+- Records that nobody has merged count as separate animals, so the head count falls as review goes on.
+- If several chains would explain a refusal, a shortest one is shown.
+- A refusal and its chain go to standard output. Judgments are dated in UTC.
+- In records/, hidden files and those that don't end in .json are ignored.
