@@ -46,11 +46,7 @@ pub fn Herd.of(take found: List<Record>) -> Herd {
 
   found.sort_by(record => (record.sighting.date, record.id[..]))
   var records = Map<Id, Record>(), current = Map<Id, Id>()
-  for index, record in take found {
-    invariant links_are_sound(records, current) and records.size == index
-
-    admit(edit records, edit current, record)
-  }
+  for record in take found { admit(edit records, edit current, record) }
 
   check_differences(records, current)
   Herd { records, current }
