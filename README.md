@@ -67,7 +67,7 @@ for 50,000 sightings.
 - A merge saves its link only after saving the kept record with the retired one listed. A merge or a
   difference counts as recorded only once it has been saved.
 
-**Checked on every run:** that the records read from files keep the first two rules. If they don't,
+**Checked whenever an animal is read:** that its records keep the first two rules. If they don't,
 the command reports damage and changes nothing. `count` checks the whole registry in this way, so
 run it after restoring files by hand.
 

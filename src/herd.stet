@@ -38,7 +38,7 @@ spec fn differences_are_kept(records: Map<Id, Record>, current: Map<Id, Id>) -> 
 }
 
 // Files that this program can't have left behind, even by crashing.
-pub data Damage { id: Id, problem: Text }
+pub data Damage { id: Text, problem: Text }
 
 // Checks records that were read from files, and follows their links.
 pub fn Herd.of(take found: List<Record>) -> Herd {

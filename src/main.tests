@@ -324,3 +324,18 @@ test "whatever fails during rival merges, the rivals stay apart and each sightin
     for sample in Sample.all { expect histories.count("  {sample.id}  Hoanib") == 1 }
   })
 }
+
+test "a stray copy of a record is never counted" with scenarios {
+  with_samples(() => {
+    saved = read_file("giraffes/records/A.json") else panic("A was added")
+    write_file("giraffes/records/A.json~", saved)
+    write_file("giraffes/records/.A.json", saved)
+    expect output_of("count") == "6 giraffes in 6 sightings\n"
+
+    write_file("giraffes/records/A (copy).json", saved)
+    expect run_command("count") == CommandResult {
+      exit_code: 3,
+      stderr: "giraffe: the registry is damaged: record A (copy) has a file whose name isn't an identifier\n",
+    }
+  })
+}

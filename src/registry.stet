@@ -99,7 +99,8 @@ pub fn Registry.whole_herd(self) -> Herd {
     // This skips what an interrupted save or an editor has left behind.
     if name.starts_with(".") { continue }
     stem = name.strip_suffix(".json") else continue
-    id = Id.of(stem) else fail io.error("{@folder}/records/{name}", :invalid)
+    id = Id.of(stem)
+      else fail Damage { id: stem, problem: "has a file whose name isn't an identifier" }
     found.push(@load(id))
   }
 
