@@ -339,3 +339,43 @@ test "a stray copy of a record is never counted" with scenarios {
     }
   })
 }
+
+fn file_of(id: Str) -> Text {
+  read_file("giraffes/records/{id}.json") else panic("that record was added")
+}
+
+// Keeps a copy of a record's file, and puts it back by hand once the work is done.
+fn restoring(id: Str, work: fn()) {
+  earlier = file_of(id)
+  work()
+  write_file("giraffes/records/{id}.json", earlier)
+}
+
+test "an old copy of a kept record can't hide a difference from a merge" with scenarios {
+  with_samples(() => {
+    restoring("B", () => {
+      _ = output_of("different F D --by Uapi")
+      _ = output_of("same B D --by Uapi")
+    })
+
+    files = ["B", "D", "F"].map(id => file_of(id))
+    expect run_command("same {each("B F", "F B")} --by Uapi") == CommandResult {
+      exit_code: 3,
+      stderr: "giraffe: the registry is damaged: record D forwards to B, which doesn't list it\n",
+    }
+
+    expect ["B", "D", "F"].map(id => file_of(id)) == files
+  })
+}
+
+test "nor can an old copy of a record that's further down the links" with scenarios {
+  with_samples(() => {
+    _ = output_of("different F A --by Uapi")
+    _ = output_of("same A D --by Uapi")
+    restoring("B", () => { _ = output_of("same D B --by Uapi") })
+    expect run_command("same B F --by Uapi") == CommandResult {
+      exit_code: 3,
+      stderr: "giraffe: the registry is damaged: record D forwards to B, which doesn't list it\n",
+    }
+  })
+}

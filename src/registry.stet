@@ -63,6 +63,7 @@ pub fn Registry.merge(self, first: Id, second: Id, review: Review) -> (Merge, He
   var turn = @take_turn(first, second)
   outcome = turn.herd.merge(first, second, review)
   if outcome is :merged(kept, retired) {
+    @check_rivals(turn.herd)
     @save(turn.herd.records[kept])
 
     // The merge happens when this file is renamed into place. No sighting moves, so a crash before
@@ -165,6 +166,26 @@ fn Registry.with_absorbed(self, take waiting: List<Record>) -> List<Record> {
   }
 
   found
+}
+
+// An old copy of a file, put back by hand, doesn't list the records that have forwarded to it
+// since, so they're missing from the herd. This fails if one of those was declared different from a
+// record that's in it. Other animals needn't be locked, since only our locks' holder can link them
+// to ours.
+fn Registry.check_rivals(self, herd: Herd) {
+  var waiting = List<Id>(), checked = Set<Id>()
+  for _, record in herd.records { waiting.append(record.differences.keys()) }
+
+  while waiting.pop() is some(id) {
+    if herd.records.has(id) or checked.has(id) { continue }
+    checked.add(id)
+    link = @load(id).link else continue
+    if herd.records.has(link.to) {
+      fail Damage { id, problem: "forwards to {link.to}, which doesn't list it" }
+    }
+
+    waiting.push(link.to)
+  }
 }
 
 fn Registry.lock_in_order(self, ids: [Id]) -> List<io.File> {
