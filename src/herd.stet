@@ -203,7 +203,7 @@ fn redirect(edit current: Map<Id, Id>, retired: Id, kept: Id) {
 
 pub type Separation = separated | already_different | refused
 
-// Declares that two records are different animals. Only the record `first` changes.
+// Declares that two records are different animals. `first` holds that, and `second` lists `first`.
 pub fn Herd.separate(edit self, first: Id, second: Id, review: Review) -> Separation {
   require @records.has(first), @records.has(second)
   claim (result is :refused) == ((old @current)[first] == (old @current)[second])
@@ -214,7 +214,12 @@ pub fn Herd.separate(edit self, first: Id, second: Id, review: Review) -> Separa
   // No sighting or judgment is added, lost or moved, apart from the one new difference.
   claim every id, was in old @records {
     @records.get(id) is some(now)
-      and identical(now, Record { ..was, differences: now.differences })
+      and identical(now, Record { ..was, differences: now.differences, opposed_by: now.opposed_by })
+      and (every other: Id {
+        now.opposed_by.has(other)
+          == (was.opposed_by.has(other)
+            or (result is :separated and id == second and other == first))
+      })
       and every other: Id {
         now.differences.get(other)
           == if result is :separated and id == first and other == second {
@@ -231,6 +236,7 @@ pub fn Herd.separate(edit self, first: Id, second: Id, review: Review) -> Separa
     :undecided => {}
   }
 
+  @records[second].opposed_by.add(first)
   @records[first].differences[second] = review
   :separated
 }

@@ -1,10 +1,12 @@
 // These tests run the real main on a simulated machine.
+import json
 import tasks
 import time
 import server/scenarios {
   CommandResult, check_all_or_nothing, check_concurrent, power_loss, read_file, remove_file,
   run_command, write_file,
 }
+import ./record { Record }
 import ./samples { Model, Sample, Step }
 
 // Runs a command that has to succeed, and returns what it printed.
@@ -352,19 +354,25 @@ fn restoring(id: Str, work: fn()) {
 }
 
 test "an old copy of a kept record can't hide a difference from a merge" with scenarios {
-  with_samples(() => {
-    restoring("B", () => {
-      _ = output_of("different F D --by Uapi")
-      _ = output_of("same B D --by Uapi")
-    })
-
-    files = ["B", "D", "F"].map(id => file_of(id))
-    expect run_command("same {each("B F", "F B")} --by Uapi") == CommandResult {
-      exit_code: 3,
-      stderr: "giraffe: the registry is damaged: record D forwards to B, which doesn't list it\n",
+  scenarios.run(main, autostart: false, () => {
+    _ = output_of("init")
+    ids = ["C", "D", "E"]
+    for index, id in ids {
+      _ = output_of("add {id} --date 2027-01-0{index + 1} --place Hoanib")
     }
 
-    expect ["B", "D", "F"].map(id => file_of(id)) == files
+    restoring("C", () => {
+      _ = output_of("different {each("D E", "E D")} --by Uapi")
+      _ = output_of("same C D --by Uapi")
+    })
+
+    files = ids.map(id => file_of(id))
+    expect run_command("same {each("C E", "E C")} --by Uapi") == CommandResult {
+      exit_code: 3,
+      stderr: "giraffe: the registry is damaged: record D forwards to C, which doesn't list it\n",
+    }
+
+    expect ids.map(id => file_of(id)) == files
   })
 }
 
@@ -376,6 +384,67 @@ test "nor can an old copy of a record that's further down the links" with scenar
     expect run_command("same B F --by Uapi") == CommandResult {
       exit_code: 3,
       stderr: "giraffe: the registry is damaged: record D forwards to B, which doesn't list it\n",
+    }
+  })
+}
+
+test "a difference that an earlier release saved still stands" with scenarios {
+  with_samples(() => {
+    write_file(
+      "giraffes/records/A.json",
+      `{"id":"A","sighting":{"date":"2027-01-03","place":"Hoanib","note":""},"absorbed":[],`
+        + `"differences":{"C":{"reviewer":"Uapi","at":"2027-01-06T08:00:00Z","note":""}}}`,
+    )
+    _ = output_of("same A B --by Uapi")
+    _ = output_of("same C D --by Uapi")
+    expect run_command("same {each("B D", "D B")} --by Uapi").exit_code == 1
+  })
+}
+
+test "an interrupted difference forbids a merge only if it was recorded" with scenarios {
+  set_time_limit(120s)
+  with_samples(() => {
+    interrupted = simulate(() => run_command("different A C --by Uapi"))
+    is_recorded = output_of("why A C") != "A and C are undecided.\n"
+    expect is_recorded or interrupted.exit_code != 0
+    expect run_command("same A C --by Ndapewa").exit_code == if is_recorded { 1 } else { 0 }
+    expect output_of("same C B --by Ndapewa").starts_with("Merged")
+  })
+}
+
+// Follows the links in the files themselves, which works even if the commands report damage.
+fn end_of_links(id: Id) -> Id {
+  link = json.decode_saved<Record>(file_of(id)).link else return id
+  end_of_links(link.to)
+}
+
+// Returns the steps that were reported as new differences.
+fn recorded_differences(steps: [Step]) -> List<Step> {
+  steps.filter(step => run_command(command_for(step)).stdout.starts_with("Recorded"))
+}
+
+test "whichever file is put back, no merges override a difference that's in another" (
+  earlier: List<Step>,
+  restored: Sample,
+  later: List<Step>,
+) with scenarios {
+  set_time_limit(120s)
+  with_samples(() => {
+    var differences = recorded_differences(earlier)
+
+    // A difference is in the file of the record that's named first, and goes if that's overwritten.
+    restoring(restored.id, () => {
+      differences.append(recorded_differences(later).filter(step => step.first != restored))
+    })
+
+    for index, first in Sample.all {
+      for second in Sample.all[..index] {
+        _ = run_command(command_for(Step { is_same: true, first, second }))
+      }
+    }
+
+    for step in differences {
+      expect end_of_links(step.first.id) != end_of_links(step.second.id)
     }
   })
 }

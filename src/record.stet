@@ -29,6 +29,9 @@ pub data Record {
   absorbed: Set<Id> = Set(),
   // The records that a reviewer declared different from this one. Only one of the pair says so.
   differences: Map<Id, Review> = Map(),
+  // The records that may hold a difference from this one, so that it can be found from either end.
+  // As with `absorbed`, the entry is saved first, and a crash may leave it with nothing behind it.
+  opposed_by: Set<Id> = Set(),
 }
 
 pub Record is Json { is_saved = true }

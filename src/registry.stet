@@ -76,6 +76,13 @@ pub fn Registry.merge(self, first: Id, second: Id, review: Review) -> (Merge, He
 
 // Declares that two records are different animals. Returns their animals as it left them, too.
 pub fn Registry.separate(self, first: Id, second: Id, review: Review) -> (Separation, Herd) {
+  // A difference is only saved once the other record has been saved with it listed.
+  claim before Registry.save(_, record) {
+    if record.id == first {
+      any Registry.save(_, other) returned _ { other.id == second and other.opposed_by.has(first) }
+    }
+  }
+
   claim if succeeds and result.0 is :separated {
     any Registry.save(_, record) returned _ {
       record.id == first and record.differences.has(second)
@@ -84,7 +91,13 @@ pub fn Registry.separate(self, first: Id, second: Id, review: Review) -> (Separa
 
   var turn = @take_turn(first, second)
   outcome = turn.herd.separate(first, second, review)
-  if outcome is :separated { @save(turn.herd.records[first]) }
+  if outcome is :separated {
+    @save(turn.herd.records[second])
+
+    // As in a merge, it's the last rename that makes the judgment.
+    @save(turn.herd.records[first])
+  }
+
   (outcome, turn.herd)
 }
 
@@ -174,7 +187,9 @@ fn Registry.with_absorbed(self, take waiting: List<Record>) -> List<Record> {
 // to ours.
 fn Registry.check_rivals(self, herd: Herd) {
   var waiting = List<Id>(), checked = Set<Id>()
-  for _, record in herd.records { waiting.append(record.differences.keys()) }
+  for _, record in herd.records {
+    waiting.append(record.differences.keys() + record.opposed_by.keys())
+  }
 
   while waiting.pop() is some(id) {
     if herd.records.has(id) or checked.has(id) { continue }

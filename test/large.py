@@ -15,14 +15,16 @@ REVIEW = {"reviewer": "Uapi", "at": "2027-01-06T08:00:00Z"}
 
 def run(*arguments, exit_code=0):
     began = time.monotonic()
-    outcome = subprocess.run([os.environ["PROGRAM"], *arguments], capture_output=True, text=True)
+    command = [os.environ["PROGRAM"], *arguments]
+    outcome = subprocess.run(command, capture_output=True, text=True, timeout=60)
     assert outcome.returncode == exit_code, (arguments, outcome.returncode, outcome.stderr)
     print(f"{time.monotonic() - began:.2f} s", *arguments)
     return outcome.stdout.splitlines()
 
 
-def write(id, to=None, absorbed=()):
+def write(id, to=None, absorbed=(), rivals=()):
     record = {"id": id, "sighting": {"date": "2027-01-05", "place": "Hoanib"}, "absorbed": absorbed}
+    record["differences"] = {rival: REVIEW for rival in rivals}
     if to:
         record["link"] = {"to": to, "first": id, "second": to, "review": REVIEW}
     with open(f"giraffes/records/{id}.json", "w") as file:
@@ -52,3 +54,7 @@ assert len(run("same", "N", star[1], "--by", "Uapi", exit_code=1)) == 1 + 1 + (S
 assert len(run("why", chain[0], "N")) == 1 + SIZE
 assert run("history", "N")[0] == f"{chain[0]}: 10,001 sightings"
 assert sum("2027-01-" in line for line in run("history")) == 50_001
+
+# A merge follows the links from each rival. Doing that afresh for each would take 50 million reads.
+write("R", rivals=chain)
+assert run("same", "R", "L0", "--by", "Uapi") == ["Merged: R now forwards to L0."]
