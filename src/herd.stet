@@ -42,7 +42,17 @@ pub data Damage { id: Text, problem: Text }
 
 // Checks records that were read from files, and follows their links.
 pub fn Herd.of(take found: List<Record>) -> Herd {
+  // It holds each record exactly as it was read, and no others.
   claim if succeeds { result.records.size == (old found).size }
+  claim if succeeds {
+    every record in old found { identical(result.records.get(record.id), some(record)) }
+  }
+
+  claim if succeeds {
+    every _, record in result.records {
+      any other in old found { identical(other, record) }
+    }
+  }
 
   found.sort_by(record => (record.sighting.date, record.id[..]))
   var records = Map<Id, Record>(), current = Map<Id, Id>()
@@ -57,6 +67,14 @@ fn admit(edit records: Map<Id, Record>, edit current: Map<Id, Id>, take record: 
   proved require links_are_sound(records, current)
   claim links_are_sound(records, current)
   claim if succeeds { records.size == (old records).size + 1 }
+  claim if succeeds {
+    not (old records).has((old record).id)
+      and identical(records.get((old record).id), some(old record))
+  }
+
+  claim every id: Id {
+    id == (old record).id or identical(records.get(id), (old records).get(id))
+  }
 
   id = copy record.id
   if records.has(id) { fail Damage { id, problem: "was found twice" } }
@@ -168,7 +186,9 @@ pub fn Herd.merge(edit self, first: Id, second: Id, review: Review) -> Merge {
     every id, was in old @records {
       @records.get(id) is some(now)
         and if id == kept {
-          identical(now, Record { ..was, absorbed: now.absorbed })
+          identical(now, Record { ..was, absorbed: now.absorbed }) and every other: Id {
+            now.absorbed.has(other) == (was.absorbed.has(other) or other == retired)
+          }
         } else if id == retired {
           identical(now, Record { ..was, link: Link { to: kept, first, second, review } })
         } else {
@@ -207,6 +227,7 @@ pub type Separation = separated | already_different | refused
 pub fn Herd.separate(edit self, first: Id, second: Id, review: Review) -> Separation {
   require @records.has(first), @records.has(second)
   claim (result is :refused) == ((old @current)[first] == (old @current)[second])
+  claim (result is :already_different) == (old self).stand_apart(first, second)
   claim result is :refused or @stand_apart(first, second)
   claim result is :separated or identical(self, old self)
   claim identical(@current, old @current) and @records.size == (old @records).size
