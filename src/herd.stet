@@ -2,6 +2,8 @@
 // registry for a head count, or just the two that a judgment is about.
 import ./record { Id, Link, Record, Review }
 
+part census
+
 pub type Herd {
   pub readonly records: Map<Id, Record>,
   // The current record that each identifier leads to.
@@ -105,16 +107,6 @@ fn check_differences(records: Map<Id, Record>, current: Map<Id, Id>) {
       }
     }
   }
-}
-
-pub fn Herd.head_count(self) -> Int { @records.count((_, record) => record.link is none) }
-
-// Returns each animal's records, earliest first, so its current record leads. The animals are in
-// the order of those.
-pub fn Herd.animals(self) -> List<List<Record>> {
-  var records = @records.values()
-  records.sort_by(record => (record.sighting.date, record.id[..]))
-  records.group_by(record => copy @current[record.id]).values()
 }
 
 pub type Relation = same | different | undecided

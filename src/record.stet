@@ -46,6 +46,9 @@ fn is_id(text: Str) -> Bool {
 // Records are ordered by the date of their sighting, and then by identifier. A link always leads to
 // an earlier record, which is why links can't loop.
 pub fn Record.precedes(self, other: Record) -> Bool {
+  claim if @sighting.date < other.sighting.date { result }
+  claim if other.sighting.date < @sighting.date { not result }
+
   if @sighting.date == other.sighting.date {
     @id < other.id
   } else {

@@ -65,6 +65,13 @@ fn judgment_row(judgment: chain.Judgment) -> List<Text> {
 }
 
 pub fn head_count(herd: Herd) -> Report {
+  claim every names: List<Id> {
+    if herd.is_roll_call(names) {
+      result.text
+        == "{names.size.with_noun("giraffe")} in {herd.records.size.with_noun("sighting")}\n"
+    }
+  }
+
   giraffes = herd.head_count().with_noun("giraffe")
   Report { text: "{giraffes} in {herd.records.size.with_noun("sighting")}\n" }
 }

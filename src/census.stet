@@ -1,0 +1,121 @@
+// The head count and the histories.
+part of herd
+
+pub fn Herd.head_count(self) -> Int {
+  // One giraffe for each current record.
+  claim every names: List<Id> {
+    if @is_roll_call(names) { result == names.size }
+  }
+
+  prove every names: List<Id> {
+    if @is_roll_call(names) {
+      names.size == @records.entry_list().count(entry => entry.value.link is none)
+    }
+  } by {
+    counts_current_records(self, names)
+  }
+
+  @records.count((_, record) => record.link is none)
+}
+
+// The names are the records that the identifiers lead to, once each.
+pub spec fn Herd.is_roll_call(self, names: [Id]) -> Bool {
+  names.all_distinct(name => name)
+    and (every _, end in @current { names.has(end) })
+    and every name in names { @current.get(name) == name }
+}
+
+proof fn counts_current_records(herd: Herd, names: [Id]) {
+  require herd.is_roll_call(names)
+  claim names.size == herd.records.entry_list().count(entry => entry.value.link is none)
+
+  unlinked = herd.records.entry_list().filter(entry => entry.value.link is none)
+  pigeonhole(unlinked, entry => entry.key, names)
+  keys = unlinked.map(entry => entry.key)
+  prove every name in names {
+    any entry in herd.records.entry_list() { entry.key == name and entry.value.link is none }
+  }
+
+  prove every name in names {
+    any entry in unlinked { entry.key == name }
+  }
+
+  prove every entry in unlinked { keys.has(entry.key) }
+  pigeonhole(names, name => name, keys)
+}
+
+// Returns each animal's records, earliest first, so its current record leads. The animals are in
+// the order of those.
+pub fn Herd.animals(self) -> List<List<Record>> {
+  // Each sighting is there once, under its own animal, and each animal is there once.
+  claim every animal in result { @is_history(animal) }
+  claim @is_roll_call(result.map(animal => animal[0].id))
+
+  records = @by_date()
+  groups = records.group_by(record => copy @current[record.id])
+  prove every end, group in groups { @is_history(group) and group[0].id == end } by {
+    group_is_history(self, records, end, group)
+  }
+
+  groups.values()
+}
+
+// These are all the records that lead to the first one and no others, once each, earliest first.
+pub spec fn Herd.is_history(self, animal: [Record]) -> Bool {
+  animal.size > 0
+    and is_in_order(animal)
+    and (every record in animal {
+      identical(@records.get(record.id), some(record)) and @current.get(record.id) == animal[0].id
+    })
+    and every id, end in @current {
+      end != animal[0].id or any record in animal { record.id == id }
+    }
+}
+
+spec fn is_in_order(records: [Record]) -> Bool {
+  every j in 0..records.size {
+    every i in 0..j { records[i].precedes(records[j]) }
+  }
+}
+
+// These are all the herd's records and no others, once each, earliest first.
+spec fn Herd.is_by_date(self, records: [Record]) -> Bool {
+  is_in_order(records)
+    and (every record in records { identical(@records.get(record.id), some(record)) })
+    and every id, _ in @records {
+      any record in records { record.id == id }
+    }
+}
+
+fn Herd.by_date(self) -> List<Record> {
+  claim @is_by_date(result)
+
+  var records = @records.values()
+  prove records.all_distinct(record => record.id)
+  records.sort_by(record => (record.sighting.date, record.id[..]))
+  prove records.all_distinct(record => record.id)
+  records
+}
+
+proof fn group_is_history(herd: Herd, records: [Record], end: Id, group: [Record]) {
+  require herd.is_by_date(records), group.size > 0
+  require identical(group, records.filter(record => herd.current.get(record.id) == end))
+  claim herd.is_history(group) and group[0].id == end
+
+  prove is_in_order(group)
+  prove every record in group {
+    identical(herd.records.get(record.id), some(record)) and herd.current.get(record.id) == end
+  }
+
+  prove every id, other in herd.current {
+    other != end or any record in group { record.id == id }
+  }
+
+  // A link from the first would lead to an earlier record of the same group.
+  if group[0].link is some(link) {
+    prove herd.current.get(link.to) == end
+    prove any record in group { record.id == link.to }
+  }
+
+  prove group[0].link is none
+}
