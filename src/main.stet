@@ -4,9 +4,24 @@ import io
 import system
 import time
 import ./herd { Damage }
+import ./locks
 import ./record { Id, Name, Review, Sighting }
-import ./registry { NoRegistry, NoSuchRecord }
+import ./registry { NoRegistry, NoSuchRecord, Registry }
 import ./report { Report }
+
+// Every command holds its locks from the read that a save is based on until that save is done.
+claim before Registry.save(_, held, record) {
+  registry.is_new_under(held, record) or registry.is_update_under(held, record)
+}
+
+claim never uses files except [
+  files.read,
+  registry.create,
+  Registry.save,
+  Registry.settle,
+  locks.on_records,
+  locks.on_everything,
+]
 
 // Counts giraffes from sightings that several reviewers match at once.
 data Options {

@@ -1,13 +1,11 @@
-// The folder that reviewers share, and the locks that let them work in it at once.
+// The folder that reviewers share, and the commands' reads and saves in it.
 //
 //     records/ID.json   one record, which is only ever replaced whole
 //     locks/ID          an empty file, whose flock guards the animal while ID is its current record
-//
-// Locks are always taken in this order, so nobody deadlocks: the folder locks/, the folder
-// records/, and then records by identifier. The kernel releases those of a process that dies.
 import io
 import json
 import ./herd { Damage, Herd, Merge, Separation }
+import ./locks { Locks }
 import ./record { Id, Record, Review, Sighting }
 
 // `wait` is how long to wait for any one lock.
@@ -30,32 +28,47 @@ pub fn open(folder: Path, wait: Duration) -> Registry {
   Registry { folder, wait }
 }
 
+// The record was found to be missing while its lock was held, and that lock still is.
+pub spec fn is_new_under(held: Locks, record: Record) -> Bool {
+  held.ids.has(record.id)
+    and (any locks.on_records returned taken { identical(taken, held) })
+    and after locks.on_records returned _ { Registry.find(id: record.id) returned none }
+}
+
+// The record was read with its animal while these locks were held, and they still are.
+pub spec fn is_update_under(held: Locks, record: Record) -> Bool {
+  any Registry.read_animals(_, read_under) returned some(herd) {
+    identical(read_under, held) and herd.records.has(record.id)
+  }
+}
+
 pub type Addition = added | already_added | taken(by: Sighting)
 
 // Opens a record for a sighting. Adding the same one again changes nothing.
 pub fn Registry.add(self, id: Id, sighting: Sighting) -> Addition {
-  _records = @lock_records(shared: true)
-  _record = @lock_record(id)
+  held = locks.on_records(@folder, [id], @wait)
   if @find(id) is some(record) {
     @settle()
     return if record.sighting == sighting { :already_added } else { :taken(record.sighting) }
   }
 
-  @save(Record { id, sighting })
+  @save(held, Record { id, sighting })
   :added
 }
 
 // Declares that two records are one animal. Returns their animals as it left them, too.
 pub fn Registry.merge(self, first: Id, second: Id, review: Review) -> (Merge, Herd) {
   // A link is only saved once the record that it leads to has been saved with it listed.
-  claim before Registry.save(_, record) {
+  claim before Registry.save(_, _, record) {
     if record.link is some(link) {
-      any Registry.save(_, kept) returned _ { kept.id == link.to and kept.absorbed.has(record.id) }
+      any Registry.save(_, _, kept) returned _ {
+        kept.id == link.to and kept.absorbed.has(record.id)
+      }
     }
   }
 
   claim if succeeds and result.0 is :merged(kept, retired) {
-    any Registry.save(_, record) returned _ {
+    any Registry.save(_, _, record) returned _ {
       record.id == retired and record.link is some(link) and link.to == kept
     }
   }
@@ -64,11 +77,11 @@ pub fn Registry.merge(self, first: Id, second: Id, review: Review) -> (Merge, He
   outcome = turn.herd.merge(first, second, review)
   if outcome is :merged(kept, retired) {
     @check_rivals(turn.herd)
-    @save(turn.herd.records[kept])
+    @save(turn.held, turn.herd.records[kept])
 
     // The merge happens when this file is renamed into place. No sighting moves, so a crash before
     // then leaves nothing to repair.
-    @save(turn.herd.records[retired])
+    @save(turn.held, turn.herd.records[retired])
   }
 
   (outcome, turn.herd)
@@ -77,14 +90,16 @@ pub fn Registry.merge(self, first: Id, second: Id, review: Review) -> (Merge, He
 // Declares that two records are different animals. Returns their animals as it left them, too.
 pub fn Registry.separate(self, first: Id, second: Id, review: Review) -> (Separation, Herd) {
   // A difference is only saved once the other record has been saved with it listed.
-  claim before Registry.save(_, record) {
+  claim before Registry.save(_, _, record) {
     if record.id == first {
-      any Registry.save(_, other) returned _ { other.id == second and other.opposed_by.has(first) }
+      any Registry.save(_, _, other) returned _ {
+        other.id == second and other.opposed_by.has(first)
+      }
     }
   }
 
   claim if succeeds and result.0 is :separated {
-    any Registry.save(_, record) returned _ {
+    any Registry.save(_, _, record) returned _ {
       record.id == first and record.differences.has(second)
     }
   }
@@ -92,10 +107,10 @@ pub fn Registry.separate(self, first: Id, second: Id, review: Review) -> (Separa
   var turn = @take_turn(first, second)
   outcome = turn.herd.separate(first, second, review)
   if outcome is :separated {
-    @save(turn.herd.records[second])
+    @save(turn.held, turn.herd.records[second])
 
     // As in a merge, it's the last rename that makes the judgment.
-    @save(turn.herd.records[first])
+    @save(turn.held, turn.herd.records[first])
   }
 
   (outcome, turn.herd)
@@ -106,7 +121,7 @@ pub fn Registry.animals(self, first: Id, second: Id) -> Herd { @take_turn(first,
 
 // Reads every record as it is at one moment, while other commands wait.
 pub fn Registry.whole_herd(self) -> Herd {
-  _records = @lock_records(shared: false)
+  _lock = locks.on_everything(@folder, @wait)
   @settle()
   var found = List<Record>()
   for name in io.list_names("{@folder}/records") {
@@ -122,32 +137,36 @@ pub fn Registry.whole_herd(self) -> Herd {
 }
 
 // One or two animals, which no other command can change until this is dropped.
-type Turn { herd: Herd, records_lock: io.Lock, record_locks: List<io.File> }
+type Turn { herd: Herd, held: Locks }
 
 fn Registry.take_turn(self, first: Id, second: Id) -> Turn {
-  records_lock = @lock_records(shared: true)
   loop {
     var ids: List<Id> = [@follow(first), @follow(second)]
     ids.sort()
     ids.dedup()
-    record_locks = @lock_in_order(ids)
+    held = locks.on_records(@folder, ids, @wait)
 
     // If either was merged elsewhere before we got its lock, then we hold the wrong lock. It has to
     // be dropped first, since the right one may come earlier in the order. Each time around, some
     // other merge has finished, so this can't go on forever.
-    currents = ids.map(id => @load(id))
-    if currents.any(record => record.link is not none) { continue }
-
-    @settle()
-    herd = Herd.of(@with_absorbed(currents))
+    herd = @read_animals(held) else continue
     for id in [first, second] {
       if not herd.records.has(id) {
         fail Damage { id, problem: "leads to a record that doesn't list it" }
       }
     }
 
-    return Turn { herd, records_lock, record_locks }
+    return Turn { herd, held }
   }
+}
+
+// Reads the animals of the locked records, or returns none if one of those is no longer current.
+fn Registry.read_animals(self, held: Locks) -> Herd? {
+  currents = held.ids.map(id => @load(id))
+  if currents.any(record => record.link is not none) { return none }
+
+  @settle()
+  Herd.of(@with_absorbed(currents))
 }
 
 // Follows forwarding links to a record that was current a moment ago. This needs no lock, since a
@@ -203,28 +222,6 @@ fn Registry.check_rivals(self, herd: Herd) {
   }
 }
 
-fn Registry.lock_in_order(self, ids: [Id]) -> List<io.File> {
-  proved require every i in 1..ids.size { ids[i - 1] < ids[i] }
-
-  ids.map(id => @lock_record(id))
-}
-
-// Commands about one or two animals share this lock, and one that reads them all holds it alone.
-fn Registry.lock_records(self, shared: Bool) -> io.Lock {
-  // Everyone passes through this turnstile. A head count stands in it while it waits, so a steady
-  // stream of overlapping merges can't keep it out.
-  _turnstile = io.lock("{@folder}/locks/", @wait)
-  io.lock("{@folder}/records/", @wait, shared: shared)
-}
-
-// The lock lasts until the file is dropped. `io.lock` would make a file that only this user could
-// open, and the record's own file won't do, since each save replaces it.
-fn Registry.lock_record(self, id: Id) -> io.File {
-  file = io.open_to_write("{@folder}/locks/{id}", durable: false)
-  file.lock(@wait)
-  file
-}
-
 // A command that was killed may have left a save that can be read, but that a power cut would undo.
 // This makes it durable, before anything is built on it or shown.
 fn Registry.settle(self) { io.sync("{@folder}/records") }
@@ -247,6 +244,11 @@ fn Registry.load(self, id: Id) -> Record {
   @find(id) else fail Damage { id, problem: "is missing" }
 }
 
-fn Registry.save(self, record: Record) { io.save(@path_of(record.id), json.encode(record) + "\n") }
+// This borrows the locks, so that they can't be dropped before the save is done.
+fn Registry.save(self, held: Locks, record: Record) {
+  proved require held.folder == @folder
+
+  io.save(@path_of(record.id), json.encode(record) + "\n")
+}
 
 fn Registry.path_of(self, id: Id) -> Path { "{@folder}/records/{id}.json" }

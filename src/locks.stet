@@ -1,0 +1,79 @@
+// The locks that let reviewers work in one registry at once.
+//
+// They're always taken in this order, so nobody deadlocks: the folder locks/, the folder records/,
+// and then records by identifier. The kernel releases those of a process that dies.
+import io
+import ./record { Id }
+
+// The locks of some records. This can't be copied, and other modules can neither make one nor take
+// one apart. So code that has the same value at two moments has held every lock in between.
+pub type Locks {
+  pub readonly folder: Path,
+  pub readonly ids: List<Id>,
+  folder_lock: io.Lock,
+  files: List<io.File>,
+}
+  claim @files.size == @ids.size
+  claim every i, id in @ids {
+    @files.get(i) is some(file) and file.name == path_of(@folder, id).display()
+  }
+
+// Keeps out other commands about these records, and those that read the whole registry.
+pub fn on_records(folder: Path, ids: [Id], wait: Duration) -> Locks {
+  proved require every j in 0..ids.size {
+    every i in 0..j { ids[i] < ids[j] }
+  }
+
+  claim never uses io.File.unlock
+  claim if succeeds { result.folder == folder and result.ids == ids }
+  claim if succeeds {
+    every file in result.files { is_locked(file) }
+  }
+
+  claim before io.File.lock(_, _, shared) { not shared }
+  claim before lock_record(_, id, _) {
+    lock_folder returned _ and every lock_record(_, earlier, _) returned _ { earlier < id }
+  }
+
+  folder_lock = lock_folder(folder, wait, shared: true)
+  var files = List<io.File>()
+  for at, id in ids {
+    invariant files.size == at
+    invariant every i in 0..at { files[i].name == path_of(folder, ids[i]).display() }
+    invariant every file in files { is_locked(file) }
+    invariant every lock_record(_, earlier, _) returned _ {
+      every j in at..ids.size { earlier < ids[j] }
+    }
+
+    files.push(lock_record(folder, id, wait))
+  }
+
+  Locks { folder, ids, folder_lock, files }
+}
+
+spec fn is_locked(file: io.File) -> Bool {
+  any io.File.lock(locked, _, _) returned _ { identical(locked, file) }
+}
+
+// Keeps out every other command.
+pub fn on_everything(folder: Path, wait: Duration) -> io.Lock {
+  lock_folder(folder, wait, shared: false)
+}
+
+// Commands about one or two animals share this lock, and one that reads them all holds it alone.
+fn lock_folder(folder: Path, wait: Duration, shared: Bool) -> io.Lock {
+  // Everyone passes through this turnstile. A head count stands in it while it waits, so a steady
+  // stream of overlapping merges can't keep it out.
+  _turnstile = io.lock("{folder}/locks/", wait)
+  io.lock("{folder}/records/", wait, shared: shared)
+}
+
+// The lock lasts until the file is dropped. `io.lock` would make a file that only this user could
+// open, and the record's own file won't do, since each save replaces it.
+fn lock_record(folder: Path, id: Id, wait: Duration) -> io.File {
+  file = io.open_to_write(path_of(folder, id), durable: false)
+  file.lock(wait)
+  file
+}
+
+fn path_of(folder: Path, id: Id) -> Path { "{folder}/locks/{id}" }
