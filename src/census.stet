@@ -64,9 +64,7 @@ pub fn Herd.animals(self) -> List<List<Record>> {
 pub spec fn Herd.is_history(self, animal: [Record]) -> Bool {
   animal.size > 0
     and is_in_order(animal)
-    and (every record in animal {
-      identical(@records.get(record.id), some(record)) and @current.get(record.id) == animal[0].id
-    })
+    and (every record in animal { @holds(record) and @current.get(record.id) == animal[0].id })
     and every id, end in @current {
       end != animal[0].id or any record in animal { record.id == id }
     }
@@ -81,7 +79,7 @@ spec fn is_in_order(records: [Record]) -> Bool {
 // These are all the herd's records and no others, once each, earliest first.
 spec fn Herd.is_by_date(self, records: [Record]) -> Bool {
   is_in_order(records)
-    and (every record in records { identical(@records.get(record.id), some(record)) })
+    and (every record in records { @holds(record) })
     and every id, _ in @records {
       any record in records { record.id == id }
     }
@@ -103,9 +101,7 @@ proof fn group_is_history(herd: Herd, records: [Record], end: Id, group: [Record
   claim herd.is_history(group) and group[0].id == end
 
   prove is_in_order(group)
-  prove every record in group {
-    identical(herd.records.get(record.id), some(record)) and herd.current.get(record.id) == end
-  }
+  prove every record in group { herd.holds(record) and herd.current.get(record.id) == end }
 
   prove every id, other in herd.current {
     other != end or any record in group { record.id == id }

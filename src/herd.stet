@@ -11,6 +11,9 @@ pub type Herd {
 }
   claim links_are_sound(@records, @current)
   claim differences_are_kept(@records, @current)
+  claim every method {
+    every id, was in old @records { @records.get(id) is some(now) and now.keeps(was) }
+  }
 
 // Every identifier leads to a record that has no link, and `current` agrees with each link on the
 // way. A link leads to an earlier record, which lists it.
@@ -39,6 +42,10 @@ spec fn differences_are_kept(records: Map<Id, Record>, current: Map<Id, Id>) -> 
   }
 }
 
+pub spec fn Herd.holds(self, record: Record) -> Bool {
+  identical(@records.get(record.id), some(record))
+}
+
 // Files that this program can't have left behind, even by crashing.
 pub data Damage { id: Text, problem: Text }
 
@@ -47,7 +54,7 @@ pub fn Herd.of(take found: List<Record>) -> Herd {
   // It holds each record exactly as it was read, and no others.
   claim if succeeds { result.records.size == (old found).size }
   claim if succeeds {
-    every record in old found { identical(result.records.get(record.id), some(record)) }
+    every record in old found { result.holds(record) }
   }
 
   claim if succeeds {
@@ -127,8 +134,12 @@ pub fn Herd.relation(self, first: Id, second: Id) -> Relation {
   }
 }
 
+pub spec fn Herd.are_one(self, first: Id, second: Id) -> Bool {
+  @current.get(first) == @current.get(second)
+}
+
 // Some record of the one animal was declared different from some record of the other.
-spec fn Herd.stand_apart(self, first: Id, second: Id) -> Bool {
+pub spec fn Herd.stand_apart(self, first: Id, second: Id) -> Bool {
   any id, record in @records {
     any other, _ in record.differences {
       (@current.get(id) == @current.get(first) and @current.get(other) == @current.get(second))

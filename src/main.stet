@@ -9,9 +9,15 @@ import ./record { Id, Name, Review, Sighting }
 import ./registry { NoRegistry, NoSuchRecord, Registry }
 import ./report { Report }
 
-// Every command holds its locks from the read that a save is based on until that save is done.
+// Every command holds its locks from the read that a save is based on until that save is done,
+// and loses nothing that it read.
 claim before Registry.save(_, held, record) {
   registry.is_new_under(held, record) or registry.is_update_under(held, record)
+}
+
+// No command saves a record twice, so none overwrites its own change with what it read before.
+claim before Registry.save(_, _, record) {
+  every Registry.save(_, _, earlier) returned _ { earlier.id != record.id }
 }
 
 claim never uses files except [

@@ -56,5 +56,15 @@ pub fn Record.precedes(self, other: Record) -> Bool {
   }
 }
 
+// This still has the sighting, the judgments and the entries that the record had before.
+pub spec fn Record.keeps(self, was: Record) -> Bool {
+  @id == was.id
+    and @sighting == was.sighting
+    and (was.link is none or @link == was.link)
+    and (every other, review in was.differences { @differences.get(other) == review })
+    and (every other in was.absorbed { @absorbed.has(other) })
+    and every other in was.opposed_by { @opposed_by.has(other) }
+}
+
 expect Id.of("DSC_0412.b-2") is not none
 expect Id.of(each("", ".hidden", "-x", "a/b", "a b", "é", "x".repeat(201))) is none

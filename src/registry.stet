@@ -35,10 +35,22 @@ pub spec fn is_new_under(held: Locks, record: Record) -> Bool {
     and after locks.on_records returned _ { Registry.find(id: record.id) returned none }
 }
 
-// The record was read with its animal while these locks were held, and they still are.
+// The record was read with its animal while these locks were held, and they still are. It keeps all
+// that it had then.
 pub spec fn is_update_under(held: Locks, record: Record) -> Bool {
   any Registry.read_animals(_, read_under) returned some(herd) {
-    identical(read_under, held) and herd.records.has(record.id)
+    identical(read_under, held) and herd.records.get(record.id) is some(was) and record.keeps(was)
+  }
+}
+
+// When their animals were read under these locks, no judgments related the two records.
+spec fn is_undecided_under(held: Locks, first: Id, second: Id) -> Bool {
+  any Registry.read_animals(_, read_under) returned some(herd) {
+    identical(read_under, held)
+      and herd.records.has(first)
+      and herd.records.has(second)
+      and not herd.are_one(first, second)
+      and not herd.stand_apart(first, second)
   }
 }
 
@@ -46,6 +58,11 @@ pub type Addition = added | already_added | taken(by: Sighting)
 
 // Opens a record for a sighting. Adding the same one again changes nothing.
 pub fn Registry.add(self, id: Id, sighting: Sighting) -> Addition {
+  claim if succeeds { (result is :added) == (Registry.save returned _) }
+  claim before Registry.save(_, held, record) {
+    record == Record { id, sighting } and is_new_under(held, record) and not Registry.save called
+  }
+
   held = locks.on_records(@folder, [id], @wait)
   if @find(id) is some(record) {
     @settle()
@@ -58,6 +75,33 @@ pub fn Registry.add(self, id: Id, sighting: Sighting) -> Addition {
 
 // Declares that two records are one animal. Returns their animals as it left them, too.
 pub fn Registry.merge(self, first: Id, second: Id, review: Review) -> (Merge, Herd) {
+  // The answer is the one that the animals give, as they were read under the locks.
+  claim if succeeds {
+    any Registry.read_animals returned some(herd) {
+      herd.records.has(first)
+        and herd.records.has(second)
+        and (result.0 is :refused) == herd.stand_apart(first, second)
+        and (result.0 is :already_same) == herd.are_one(first, second)
+    }
+  }
+
+  // A saved record keeps its sighting and its earlier judgments.
+  claim before Registry.save(_, held, record) { is_update_under(held, record) }
+
+  // A judgment that's refused or already known saves nothing, even if the command then fails.
+  claim if succeeds and result.0 is not :merged(..) { Registry.save never called }
+  claim before Registry.save(_, held, _) { is_undecided_under(held, first, second) }
+
+  // A record is only saved as this judgment left it, and once the animals' rivals have been
+  // checked.
+  claim before Registry.save(_, _, record) {
+    any Herd.merge(herd, one, other, by) returned _ {
+      (one, other, by) == (first, second, review) and herd.holds(record)
+    }
+  }
+
+  claim before Registry.save { Registry.check_rivals returned _ }
+
   // A link is only saved once the record that it leads to has been saved with it listed.
   claim before Registry.save(_, _, record) {
     if record.link is some(link) {
@@ -89,6 +133,30 @@ pub fn Registry.merge(self, first: Id, second: Id, review: Review) -> (Merge, He
 
 // Declares that two records are different animals. Returns their animals as it left them, too.
 pub fn Registry.separate(self, first: Id, second: Id, review: Review) -> (Separation, Herd) {
+  // The answer is the one that the animals give, as they were read under the locks.
+  claim if succeeds {
+    any Registry.read_animals returned some(herd) {
+      herd.records.has(first)
+        and herd.records.has(second)
+        and (result.0 is :refused) == herd.are_one(first, second)
+        and (result.0 is :already_different) == herd.stand_apart(first, second)
+    }
+  }
+
+  // A saved record keeps its sighting and its earlier judgments.
+  claim before Registry.save(_, held, record) { is_update_under(held, record) }
+
+  // A judgment that's refused or already known saves nothing, even if the command then fails.
+  claim if succeeds and result.0 is not :separated { Registry.save never called }
+  claim before Registry.save(_, held, _) { is_undecided_under(held, first, second) }
+
+  // A record is only saved as this judgment left it.
+  claim before Registry.save(_, _, record) {
+    any Herd.separate(herd, one, other, by) returned _ {
+      (one, other, by) == (first, second, review) and herd.holds(record)
+    }
+  }
+
   // A difference is only saved once the other record has been saved with it listed.
   claim before Registry.save(_, _, record) {
     if record.id == first {
@@ -247,6 +315,8 @@ fn Registry.load(self, id: Id) -> Record {
 // This borrows the locks, so that they can't be dropped before the save is done.
 fn Registry.save(self, held: Locks, record: Record) {
   proved require held.folder == @folder
+  claim if succeeds { io.save returned _ }
+  claim before io.save(path, _, durable) { path == @path_of(record.id) and durable }
 
   io.save(@path_of(record.id), json.encode(record) + "\n")
 }
