@@ -2,7 +2,7 @@
 // registry for a head count, or just the two that a judgment is about.
 import ./record { Id, Link, Record, Review }
 
-part census
+part census, whole
 
 pub type Herd {
   pub readonly records: Map<Id, Record>,

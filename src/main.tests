@@ -236,6 +236,7 @@ fn with_two_rivals(scene: fn()) {
 table Race              | first: Str                | second: Str {
   rival_merges          | "same A F --by Uapi"      | "same F C --by Ndapewa"
   retired_while_waiting | "same C F --by Uapi"      | "same D E --by Ndapewa"
+  rivals_both_growing   | "same A F --by Uapi"      | "same C E --by Ndapewa"
   opposite_orders       | "same A E --by Uapi"      | "same E A --by Uapi"
   merge_and_difference  | "same A E --by Uapi"      | "different E B --by Ndapewa"
   difference_and_merge  | "different C F --by Uapi" | "same F D --by Ndapewa"

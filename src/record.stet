@@ -58,6 +58,8 @@ pub fn Record.precedes(self, other: Record) -> Bool {
 
 // This still has the sighting, the judgments and the entries that the record had before.
 pub spec fn Record.keeps(self, was: Record) -> Bool {
+  opaque
+
   @id == was.id
     and @sighting == was.sighting
     and (was.link is none or @link == was.link)

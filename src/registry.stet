@@ -4,7 +4,7 @@
 //     locks/ID          an empty file, whose flock guards the animal while ID is its current record
 import io
 import json
-import ./herd { Damage, Herd, Merge, Separation }
+import ./herd { Damage, Herd, Merge, Separation, has_id, search_finds }
 import ./locks { Locks }
 import ./record { Id, Record, Review, Sighting }
 
@@ -189,10 +189,32 @@ pub fn Registry.animals(self, first: Id, second: Id) -> Herd { @take_turn(first,
 
 // Reads every record as it is at one moment, while other commands wait.
 pub fn Registry.whole_herd(self) -> Herd {
+  claim if succeeds {
+    every Registry.load returned record { result.holds(record) }
+  }
+
+  // No record's file is passed over.
+  claim if succeeds {
+    any io.list_names returned names {
+      every name in names {
+        not is_record_file(name) or any id, _ in result.records { name == "{id}.json" }
+      }
+    }
+  }
+
   _lock = locks.on_everything(@folder, @wait)
   @settle()
   var found = List<Record>()
-  for name in io.list_names("{@folder}/records") {
+  names = io.list_names("{@folder}/records")
+  for at, name in names {
+    invariant every Registry.load returned record {
+      any other in found { identical(other, record) }
+    }
+
+    invariant every done in names[..at] {
+      not is_record_file(done) or any record in found { done == "{record.id}.json" }
+    }
+
     // This skips what an interrupted save or an editor has left behind.
     if name.starts_with(".") { continue }
     stem = name.strip_suffix(".json") else continue
@@ -203,6 +225,8 @@ pub fn Registry.whole_herd(self) -> Herd {
 
   Herd.of(found)
 }
+
+spec fn is_record_file(name: Str) -> Bool { name.ends_with(".json") and not name.starts_with(".") }
 
 // One or two animals, which no other command can change until this is dropped.
 type Turn { herd: Herd, held: Locks }
@@ -230,11 +254,53 @@ fn Registry.take_turn(self, first: Id, second: Id) -> Turn {
 
 // Reads the animals of the locked records, or returns none if one of those is no longer current.
 fn Registry.read_animals(self, held: Locks) -> Herd? {
+  claim never uses files except [files.read, Registry.settle]
+  claim every whole: Herd {
+    if succeeds and result is some(herd) and reads_agree(whole, held.ids) {
+      herd.is_part_of(whole, held.ids)
+    }
+  }
+
   currents = held.ids.map(id => @load(id))
   if currents.any(record => record.link is not none) { return none }
 
   @settle()
-  Herd.of(@with_absorbed(currents))
+  prove every whole: Herd {
+    if reads_agree(whole, held.ids) { are_members(whole, held.ids, currents) }
+  }
+
+  prove every id in held.ids { has_id(currents, id) }
+  found = @with_absorbed(held, currents)
+  prove every id in held.ids { has_id(found, id) }
+  prove every whole: Herd {
+    if are_members(whole, held.ids, found) and is_searched(whole, found, []) {
+      every id, _ in whole.records {
+        if whole.leads_to(id, held.ids) { has_id(found, id) }
+      }
+    }
+  } by {
+    prove every id, _ in whole.records {
+      if whole.leads_to(id, held.ids) { has_id(found, id) }
+    } by {
+      search_finds(whole, held.ids, found, id)
+    }
+  }
+
+  Herd.of(found)
+}
+
+// What the locks of `ends` are for: while they're held, those animals' records stay as they are in
+// `whole`, and no record joins them. Other animals may change between any two reads.
+spec fn reads_agree(whole: Herd, ends: [Id]) -> Bool {
+  every Registry.load(_, id) returned record { agrees(whole, ends, id, record) }
+}
+
+spec fn agrees(whole: Herd, ends: [Id], id: Id, record: Record) -> Bool {
+  if ends.has(id) or whole.leads_to(id, ends) {
+    whole.holds(record)
+  } else {
+    not (record.link is some(link) and whole.leads_to(link.to, ends))
+  }
 }
 
 // Follows forwarding links to a record that was current a moment ago. This needs no lock, since a
@@ -254,18 +320,72 @@ fn Registry.follow(self, id: Id) -> Id {
 }
 
 // Adds every record that forwards to one of these, directly or not.
-fn Registry.with_absorbed(self, take waiting: List<Record>) -> List<Record> {
-  var found = List<Record>()
+fn Registry.with_absorbed(self, held: Locks, currents: [Record]) -> List<Record> {
+  claim every whole: Herd {
+    if succeeds and reads_agree(whole, held.ids) and are_members(whole, held.ids, currents) {
+      are_members(whole, held.ids, result) and is_searched(whole, result, [])
+    }
+  }
+
+  claim if succeeds {
+    every record in currents { has_id(result, record.id) }
+  }
+
+  var found = List<Record>(), waiting = copy currents
   while waiting.pop() is some(record) {
-    for id in record.absorbed {
-      listed = @load(id)
-      if listed.link is some(link) and link.to == record.id { waiting.push(listed) }
+    invariant every first in currents { has_id(found, first.id) or has_id(waiting, first.id) }
+    invariant every whole: Herd {
+      if reads_agree(whole, held.ids) and are_members(whole, held.ids, currents) {
+        are_members(whole, held.ids, found)
+          and are_members(whole, held.ids, waiting)
+          and is_searched(whole, found, waiting)
+      }
     }
 
+    waiting.append(@forwarding_to(held, record))
     found.push(record)
   }
 
   found
+}
+
+// Reads the records that forward straight to this one.
+fn Registry.forwarding_to(self, held: Locks, record: Record) -> List<Record> {
+  claim every whole: Herd {
+    if succeeds and reads_agree(whole, held.ids) and whole.leads_to(record.id, held.ids) {
+      are_members(whole, held.ids, result)
+        and every id in record.absorbed { has_id(result, id) or not whole.forwards(id, record.id) }
+    }
+  }
+
+  var found = List<Record>()
+  for id in record.absorbed {
+    invariant every whole: Herd {
+      if reads_agree(whole, held.ids) and whole.leads_to(record.id, held.ids) {
+        are_members(whole, held.ids, found) and every other in record.absorbed {
+          _rest.has(other) or has_id(found, other) or not whole.forwards(other, record.id)
+        }
+      }
+    }
+
+    listed = @load(id)
+    if listed.link is some(link) and link.to == record.id { found.push(listed) }
+  }
+
+  found
+}
+
+spec fn are_members(whole: Herd, ends: [Id], records: [Record]) -> Bool {
+  every record in records { whole.holds(record) and whole.leads_to(record.id, ends) }
+}
+
+// Whatever forwards to a record that's been found has been found too, or is waiting.
+spec fn is_searched(whole: Herd, found: [Record], waiting: [Record]) -> Bool {
+  every record in found {
+    every id in record.absorbed {
+      has_id(found, id) or has_id(waiting, id) or not whole.forwards(id, record.id)
+    }
+  }
 }
 
 // An old copy of a file, put back by hand, doesn't list the records that have forwarded to it
@@ -309,6 +429,8 @@ fn Registry.find(self, id: Id) -> Record? {
 
 // Reads a record that's known to have existed. No command removes one.
 fn Registry.load(self, id: Id) -> Record {
+  claim if succeeds { result.id == id }
+
   @find(id) else fail Damage { id, problem: "is missing" }
 }
 
