@@ -37,20 +37,62 @@ test "a link whose judgment is about other records is damage" {
   expect between(herd, "A", "B") fails Damage { .. }
 }
 
-test "whatever would be refused has an unbroken chain of judgments that were made" (
+// Tries every way from one sample to the other that uses no step twice and at most one difference.
+fn fewest_steps(steps: [Step], from: Sample, to: Sample) -> Int? {
+  if from == to { return 0 }
+
+  var lengths = List<Int>()
+  for step in steps {
+    if step.first != from and step.second != from { continue }
+    next = if step.first == from { step.second } else { step.first }
+    left = steps.filter(other => other != step and (step.is_same or other.is_same))
+    if fewest_steps(left, next, to) is some(length) { lengths.push(length + 1) }
+  }
+
+  lengths.min()
+}
+
+// Drawn steps seldom leave a choice of chains, so this tries each way to have one.
+test "between two animals of three, with any differences, the chain is a shortest one" {
+  ones = [Sample.a, :b, :c]
+  others = [Sample.d, :e, :f]
+  var herd = sample_herd(), steps = List<Step>()
+  for first in ones {
+    for second in others {
+      if each(false, true) { continue }
+      expect herd.separate(first.id, second.id, review()) == :separated
+      steps.push(Step { is_same: false, first, second })
+    }
+  }
+
+  for (first, second) in [(Sample.a, Sample.b), (:b, :c), (:d, :e), (:e, :f)] {
+    expect herd.merge(first.id, second.id, review()) is :merged(..)
+    steps.push(Step { is_same: true, first, second })
+  }
+
+  for from in Sample.all {
+    for to in Sample.all {
+      expect between(herd, from.id, to.id)?.size == fewest_steps(steps, from, to)
+    }
+  }
+}
+
+test "whatever would be refused has a shortest, unbroken chain of judgments that were made" (
   steps: List<Step>,
   from: Sample,
   to: Sample,
 ) {
-  var herd = sample_herd(), model = Model {}
+  var herd = sample_herd(), model = Model {}, saved = List<Step>()
   for number, step in steps {
     numbered = Review { ..review(), note: "{number}" }
     _ = model.accepts(step)
-    if step.is_same {
-      _ = herd.merge(step.first.id, step.second.id, numbered)
+    is_new = if step.is_same {
+      herd.merge(step.first.id, step.second.id, numbered) is :merged(..)
     } else {
-      _ = herd.separate(step.first.id, step.second.id, numbered)
+      herd.separate(step.first.id, step.second.id, numbered) is :separated
     }
+
+    if is_new { saved.push(step) }
   }
 
   are_same = model.are_same(from, to)
@@ -68,5 +110,6 @@ test "whatever would be refused has an unbroken chain of judgments that were mad
   }
 
   expect at == to.id
+  expect fewest_steps(saved, from, to) == chain.size
   expect chain.count(judgment => not judgment.is_same) == if are_different { 1 } else { 0 }
 }
