@@ -36,11 +36,6 @@ proof fn counts_current_records(herd: Herd, names: [Id]) {
     any entry in herd.records.entry_list() { entry.key == name and entry.value.link is none }
   }
 
-  prove every name in names {
-    any entry in unlinked { entry.key == name }
-  }
-
-  prove every entry in unlinked { keys.has(entry.key) }
   pigeonhole(names, name => name, keys)
 }
 
@@ -89,9 +84,7 @@ fn Herd.by_date(self) -> List<Record> {
   claim @is_by_date(result)
 
   var records = @records.values()
-  prove records.all_distinct(record => record.id)
   records.sort_by(record => (record.sighting.date, record.id[..]))
-  prove records.all_distinct(record => record.id)
   records
 }
 

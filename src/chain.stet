@@ -153,10 +153,6 @@ fn judgments_in(record: Record) -> List<Judgment> {
     review,
   })
 
-  prove every other, review in record.differences {
-    made.has(Judgment { from: record.id, to: other, is_same: false, review })
-  }
-
   if record.link is some(link) {
     made.insert(0, Judgment {
       from: link.first,
@@ -167,10 +163,6 @@ fn judgments_in(record: Record) -> List<Judgment> {
   }
 
   turned = made.map(judgment => Judgment { ..judgment, from: judgment.to, to: judgment.from })
-  prove every judgment: Judgment {
-    turned.has(judgment) == made.has(Judgment { ..judgment, from: judgment.to, to: judgment.from })
-  }
-
   made + turned
 }
 

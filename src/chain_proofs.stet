@@ -71,9 +71,6 @@ proof fn no_chain_is_shorter(
 
   if chain.last() is some(final) {
     earlier = chain[..chain.size - 1]
-    prove crossings(chain) == crossings(earlier) + if final.is_same { 0 } else { 1 }
-    prove is_saved(herd, final)
-    prove if final.is_same { is_listed(by_start, final) and herd.are_one(final.from, end) }
     no_chain_is_shorter(herd, from, to, by_start, visits, earlier, final.from)
     prove is_listed(by_start, final)
   }

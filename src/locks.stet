@@ -40,7 +40,6 @@ pub fn on_records(folder: Path, ids: [Id], wait: Duration) -> Locks {
   for at, id in ids {
     invariant files.size == at
     invariant every i in 0..at { files[i].name == path_of(folder, ids[i]).display() }
-    invariant every file in files { is_locked(file) }
     invariant every lock_record(_, earlier, _) returned _ {
       every j in at..ids.size { earlier < ids[j] }
     }

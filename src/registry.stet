@@ -269,9 +269,7 @@ fn Registry.read_animals(self, held: Locks) -> Herd? {
     if reads_agree(whole, held.ids) { are_members(whole, held.ids, currents) }
   }
 
-  prove every id in held.ids { has_id(currents, id) }
   found = @with_absorbed(held, currents)
-  prove every id in held.ids { has_id(found, id) }
   prove every whole: Herd {
     if are_members(whole, held.ids, found) and is_searched(whole, found, []) {
       every id, _ in whole.records {
