@@ -31,8 +31,9 @@ pub fn open(folder: Path, wait: Duration) -> Registry {
 // The record was found to be missing while its lock was held, and that lock still is.
 pub spec fn is_new_under(held: Locks, record: Record) -> Bool {
   held.ids.has(record.id)
-    and (any locks.on_records returned taken { identical(taken, held) })
-    and after locks.on_records returned _ { Registry.find(id: record.id) returned none }
+    and any Registry.find_locked(_, read_under, id) returned none {
+      identical(read_under, held) and id == record.id
+    }
 }
 
 // The record was read with its animal while these locks were held, and they still are. It keeps all
@@ -64,7 +65,7 @@ pub fn Registry.add(self, id: Id, sighting: Sighting) -> Addition {
   }
 
   held = locks.on_records(@folder, [id], @wait)
-  if @find(id) is some(record) {
+  if @find_locked(held, id) is some(record) {
     @settle()
     return if record.sighting == sighting { :already_added } else { :taken(record.sighting) }
   }
@@ -423,6 +424,14 @@ fn Registry.find(self, id: Id) -> Record? {
   }
 
   record
+}
+
+// A record that this doesn't find stays missing for as long as the lock is held.
+fn Registry.find_locked(self, held: Locks, id: Id) -> Record? {
+  proved require held.ids.has(id)
+  claim if succeeds and result is none { Registry.find(id: id) returned none }
+
+  @find(id)
 }
 
 // Reads a record that's known to have existed. No command removes one.
