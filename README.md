@@ -38,6 +38,7 @@ The registry is the folder `giraffes`, or the one given by `--registry`. Everyon
 to write its files, so reviewers with their own accounts need a shared group and a umask of 002.
 Keep it on a disk of the machine where they run the commands. A command waits for the locks that it
 needs, or with `--wait 30s` gives up on one after that long.
+Have everyone use the same release, since an earlier one may report a later one's files as damaged.
 
 | Exit code | Meaning |
 |-|-|
@@ -52,29 +53,55 @@ Each record is a JSON file. A merge follows the links from both identifiers, and
 both current records, in order of identifier. If either has just been merged elsewhere, it lets go
 and starts again. It then reads both animals whole, and looks for a difference between them. If
 there's none, it lists the retired record in the kept one, and then saves the forwarding link. That
-last rename is the merge, and no sighting ever moves.
+last rename is the merge, and no sighting ever moves. A difference is saved in the same way: the
+second record lists the first, and then the first is saved with the judgment.
 
 Commands about other animals go on meanwhile. Only `count` and a full `history` hold up everyone,
 while they wait for the commands under way and read the registry. That takes about half a second
 for 50,000 sightings.
 
 ## What's proved and what's tested
-**Proved,** of the records that a command has read:
-- A judgment never puts two records that were declared different into one animal.
-- After a judgment, every identifier still leads to exactly one current record, with no loops.
+**Proved of a judgment:**
+- It never puts two records that were declared different into one animal.
+- Afterward, every identifier still leads to exactly one current record, with no loops.
 - A merge joins just the two animals, and no judgment adds, loses or changes a sighting.
-- A judgment is refused exactly when it contradicts the earlier ones.
-- A merge saves its link only after saving the kept record with the retired one listed. A merge or a
-  difference counts as recorded only once it has been saved.
+- It's refused exactly when it contradicts the earlier ones. Its two animals give the same answer
+  as the whole registry would.
 
-**Checked whenever an animal is read:** that its records keep the first two rules. If they don't,
-the command reports damage and changes nothing. `count` checks the whole registry in this way, so
-run it after restoring files by hand.
+**Proved of reading and saving:**
+- Having locked an animal, a command reads all of its records, unchanged, and takes in no others.
+  This assumes an undamaged registry, and that nobody else changes an animal while it's locked.
+- A command locks records in order of identifier. It holds those locks from the read that a save is
+  based on until its last save.
+- A saved record keeps its sighting and its earlier judgments, whichever command saves it.
+- A judgment that's refused or already known saves nothing.
+- A link or a difference is only saved once the other record has been saved with it listed, and only
+  then counts as recorded. Each save asks for a durable write.
+
+**Proved of the answers:**
+- `count` and a full `history` read every record that's in the folder's listing.
+- The head count has one giraffe for each current record.
+- The histories have each animal once, and each sighting once, under its own animal, earliest first.
+- A chain runs unbroken between the two records, by judgments that were saved. It has one difference
+  if they're different animals and none if they're the same, and no such chain is shorter.
+
+**Checked as it runs:** A command that finds damage reports it, and changes nothing.
+- Whenever an animal is read: that its links are sound, and that it has no difference within it.
+- Before a merge: that no record which was declared different from either animal forwards to one of
+  them unlisted. So an old copy of one file, put back by hand, can't hide a difference that's in
+  another. Old copies of several files can, and so can one if the difference was saved by a release
+  that didn't yet list it in its second record.
+- `count` checks the links and differences of the whole registry, so run it after restoring files.
+  Nothing notices that a restored file has lost its own judgments (see NOTES.md).
 
 **Only tested:**
-- That a command finds all of an animal's records, and that the locks keep others out and never
-  deadlock. Pairs of commands are interleaved at each file operation, three race in simulation, and
-  eight real processes race while some are killed.
+- That the locks really keep others out and never deadlock, and that `count` and a full `history`
+  hold theirs. Pairs of commands are interleaved at each file operation, three race in simulation,
+  and eight real processes race while some are killed.
 - That no sighting or recorded judgment is lost or doubled by a crash. A kill, a power cut and a
   failing disk are simulated at each file operation.
-- The head count, the histories and the chains, which are compared with a plain model.
+- That the check before a merge finds what it should, with drawn judgments and any one file put back.
+- That a record reads back from its JSON, that a command ends, and that it reports no damage in a
+  sound registry. The proofs about answers cover just the commands that give one.
+- Reading the command line, choosing which animals to lock, and printing the answers. Exit codes,
+  counts and histories are compared with a plain model.
