@@ -449,3 +449,14 @@ test "whichever file is put back, no merges override a difference that's in anot
     }
   })
 }
+
+test "a head count doesn't pass over a merged record whose file is gone" with scenarios {
+  with_samples(() => {
+    _ = output_of("same A B --by Uapi")
+    remove_file("giraffes/records/A.json")
+    expect run_command(each("count", "history", "history B")) == CommandResult {
+      exit_code: 3,
+      stderr: "giraffe: the registry is damaged: record A is missing\n",
+    }
+  })
+}
