@@ -68,5 +68,13 @@ pub spec fn Record.keeps(self, was: Record) -> Bool {
     and every other in was.opposed_by { @opposed_by.has(other) }
 }
 
+// This record's file shows that the other one was added, since no command names an unknown record.
+pub spec fn Record.names(self, other: Id) -> Bool {
+  @absorbed.has(other)
+    or @differences.has(other)
+    or @opposed_by.has(other)
+    or (@link is some(link) and (link.to == other or link.first == other or link.second == other))
+}
+
 expect Id.of("DSC_0412.b-2") is not none
 expect Id.of(each("", ".hidden", "-x", "a/b", "a b", "é", "x".repeat(201))) is none

@@ -203,6 +203,13 @@ pub fn Registry.whole_herd(self) -> Herd {
     }
   }
 
+  // Nor is a record whose file is gone, if any other still names it.
+  claim if succeeds {
+    every _, record in result.records {
+      every other: Id { not record.names(other) or result.records.has(other) }
+    }
+  }
+
   _lock = locks.on_everything(@folder, @wait)
   @settle()
   var found = List<Record>()
