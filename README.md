@@ -79,7 +79,8 @@ for 50,000 sightings.
   then counts as recorded. Each save asks for a durable write.
 
 **Proved of the answers:**
-- `count` and a full `history` read every record that's in the folder's listing.
+- `count` and a full `history` read every record that's in the folder's listing, and give no answer
+  if one of those names a record whose file is gone.
 - The head count has one giraffe for each current record.
 - The histories have each animal once, and each sighting once, under its own animal, earliest first.
 - A chain runs unbroken between the two records, by judgments that were saved. It has one difference

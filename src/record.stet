@@ -76,5 +76,13 @@ pub spec fn Record.names(self, other: Id) -> Bool {
     or (@link is some(link) and (link.to == other or link.first == other or link.second == other))
 }
 
+pub fn Record.named(self) -> List<Id> {
+  claim every other: Id { result.has(other) == @names(other) }
+
+  var ids = @absorbed.keys() + @differences.keys() + @opposed_by.keys()
+  if @link is some(link) { ids.append([link.to, link.first, link.second]) }
+  ids
+}
+
 expect Id.of("DSC_0412.b-2") is not none
 expect Id.of(each("", ".hidden", "-x", "a/b", "a b", "é", "x".repeat(201))) is none

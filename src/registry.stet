@@ -204,11 +204,7 @@ pub fn Registry.whole_herd(self) -> Herd {
   }
 
   // Nor is a record whose file is gone, if any other still names it.
-  claim if succeeds {
-    every _, record in result.records {
-      every other: Id { not record.names(other) or result.records.has(other) }
-    }
-  }
+  claim if succeeds { has_all_named(result) }
 
   _lock = locks.on_everything(@folder, @wait)
   @settle()
@@ -231,10 +227,28 @@ pub fn Registry.whole_herd(self) -> Herd {
     found.push(@load(id))
   }
 
-  Herd.of(found)
+  herd = Herd.of(found)
+  check_none_missing(herd)
+  herd
 }
 
 spec fn is_record_file(name: Str) -> Bool { name.ends_with(".json") and not name.starts_with(".") }
+
+spec fn has_all_named(herd: Herd) -> Bool {
+  every _, record in herd.records {
+    every other: Id { not record.names(other) or herd.records.has(other) }
+  }
+}
+
+fn check_none_missing(herd: Herd) {
+  claim succeeds == has_all_named(herd)
+
+  for _, record in herd.records {
+    for id in record.named() {
+      if not herd.records.has(id) { fail Damage { id, problem: "is missing" } }
+    }
+  }
+}
 
 // One or two animals, which no other command can change until this is dropped.
 type Turn { herd: Herd, held: Locks }
