@@ -460,3 +460,46 @@ test "a head count doesn't pass over a merged record whose file is gone" with sc
     }
   })
 }
+
+// C forwards to B because it was matched with A, whose own link to B is then lost.
+fn with_a_lost_link(scene: fn()) {
+  with_samples(() => {
+    _ = output_of("different A F --by Uapi")
+    restoring("A", () => {
+      _ = output_of("same A B --by Uapi")
+      _ = output_of("same A C --by Uapi")
+    })
+
+    scene()
+  })
+}
+
+test "an old copy of a retired record can't leave another in the wrong animal" with scenarios {
+  with_a_lost_link(() => {
+    files = Sample.all.map(sample => file_of(sample.id))
+    for arguments in [
+      "count",
+      "history",
+      "history C",
+      "why A C",
+      "different A C --by Uapi",
+      "same C F --by Uapi",
+    ] {
+      expect run_command(arguments) == CommandResult {
+        exit_code: 3,
+        stderr: "giraffe: the registry is damaged: record C was merged by a judgment about A, another animal\n",
+      }
+    }
+
+    expect Sample.all.map(sample => file_of(sample.id)) == files
+  })
+}
+
+test "making the lost judgment again mends that, and repeating the other doesn't" with scenarios {
+  with_a_lost_link(() => {
+    expect run_command("same A C --by Uapi").exit_code == 3
+    expect output_of("same A B --by Uapi") == "Merged: A now forwards to B.\n"
+    expect output_of("count") == "4 giraffes in 6 sightings\n"
+    expect run_command("same C F --by Uapi").exit_code == 1
+  })
+}
