@@ -503,3 +503,40 @@ test "making the lost judgment again mends that, and repeating the other doesn't
     expect run_command("same C F --by Uapi").exit_code == 1
   })
 }
+
+// A judgment that was reported as new, and the record whose file it was saved in.
+data Saved { step: Step, holder: Text }
+
+fn saved_by(steps: [Step]) -> List<Saved> {
+  steps.filter_map(step => match run_command(command_for(step)).stdout.words().list() {
+    ["Merged:", retired, ..] => Saved { step, holder: retired }
+    ["Recorded:", first, ..] => Saved { step, holder: first }
+    else => none
+  })
+}
+
+test "whichever file is put back, a count that passes agrees with the judgments that are left" (
+  earlier: List<Step>,
+  later: List<Step>,
+  afterward: List<Step>,
+) with scenarios {
+  set_time_limit(120s)
+  restored = each(Sample.all)
+  with_samples(() => {
+    var left = saved_by(earlier)
+    restoring(restored.id, () => {
+      left.append(saved_by(later).filter(saved => saved.holder != restored.id))
+    })
+
+    for steps in [[], afterward] {
+      left.append(saved_by(steps))
+      outcome = run_command("count")
+      if outcome.exit_code == 3 and outcome.stderr.contains("is damaged") { continue }
+
+      var model = Model {}
+      for saved in left { expect model.accepts(saved.step) }
+      expect outcome.stdout == "{model.head_count().with_noun("giraffe")} in 6 sightings\n"
+      expect output_of("history") == histories_of(model)
+    }
+  })
+}
