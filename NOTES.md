@@ -8,8 +8,9 @@
 - **Which record does a merge keep?** Here it's the one with the earlier sighting, so a well-known
   animal keeps its identifier, and the order of the merges doesn't matter.
 - **What should putting back an old copy of a file do?** Here it takes back the judgments that were
-  saved in that file since: the record's link, and the differences that named it first. That's just
-  what a crash before each of them leaves, so no command can notice it.
+  saved in that file since: the record's link, and the differences that named it first. If another
+  record was merged by way of that link, the animal that it joined is reported as damaged. Otherwise
+  it's just what a crash before each of them leaves, so no command can notice it.
 
 ## Rules that must always hold
 1. Two animals that were declared different never end up in one record, however indirect or
@@ -32,4 +33,6 @@
 - A refusal and its chain go to standard output. Judgments are dated in UTC.
 - A merge reports damage, and changes nothing, if a record that was declared different from either
   animal is missing or unreadable, or forwards to one of the two without being listed there.
+- An animal whose saved judgments don't join just its records is reported as damaged, by every
+  command that reads it but a merge that leaves them all joined again.
 - In records/, hidden files and those that don't end in .json are ignored.

@@ -87,7 +87,8 @@ for 50,000 sightings.
   if they're different animals and none if they're the same, and no such chain is shorter.
 
 **Checked as it runs:** A command that finds damage reports it, and changes nothing.
-- Whenever an animal is read: that its links are sound, and that it has no difference within it.
+- Whenever an animal is read: that its links are sound, that the saved judgments join just its
+  records, and that it has no difference within it.
 - Before a merge: that no record which was declared different from either animal forwards to one of
   them unlisted. So an old copy of one file, put back by hand, can't hide a difference that's in
   another. Old copies of several files can, and so can one if the difference was saved by a release

@@ -129,6 +129,26 @@ fn judgments_by_start(herd: Herd, from: Id, to: Id) -> Map<Id, List<Judgment>> {
   by_start
 }
 
+// Fails unless the saved merges join just the records that the links do. An old copy of a retired
+// record, put back by hand, has no link, though other records may have been merged by way of it.
+pub fn check_links_are_explained(herd: Herd) {
+  check_merges(herd)
+  var merges = List<Judgment>()
+  for _, record in herd.records {
+    merges.append(judgments_in(record).filter(judgment => judgment.is_same))
+  }
+
+  by_start = merges.group_by(judgment => copy judgment.from)
+  var joined = Set<Id>()
+  for id, end in herd.current {
+    if id == end { continue }
+    if not joined.has(end) { joined.extend(search(by_start, end).keys()) }
+    if not joined.has(id) {
+      fail Damage { id, problem: "isn't joined to {end} by the saved judgments" }
+    }
+  }
+}
+
 fn check_merges(herd: Herd) {
   claim if succeeds { merges_are_within_animals(herd) }
 

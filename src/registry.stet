@@ -4,6 +4,7 @@
 //     locks/ID          an empty file, whose flock guards the animal while ID is its current record
 import io
 import json
+import ./chain
 import ./herd { Damage, Herd, Merge, Separation, has_id, search_finds }
 import ./locks { Locks }
 import ./record { Id, Record, Review, Sighting }
@@ -120,6 +121,9 @@ pub fn Registry.merge(self, first: Id, second: Id, review: Review) -> (Merge, He
 
   var turn = @take_turn(first, second)
   outcome = turn.herd.merge(first, second, review)
+
+  // This comes after the merge, so that making a lost judgment again mends the animal.
+  chain.check_links_are_explained(turn.herd)
   if outcome is :merged(kept, retired) {
     @check_rivals(turn.herd)
     @save(turn.held, turn.herd.records[kept])
@@ -174,6 +178,7 @@ pub fn Registry.separate(self, first: Id, second: Id, review: Review) -> (Separa
   }
 
   var turn = @take_turn(first, second)
+  chain.check_links_are_explained(turn.herd)
   outcome = turn.herd.separate(first, second, review)
   if outcome is :separated {
     @save(turn.held, turn.herd.records[second])
@@ -186,7 +191,11 @@ pub fn Registry.separate(self, first: Id, second: Id, review: Review) -> (Separa
 }
 
 // Reads the animals of two records as they are at one moment.
-pub fn Registry.animals(self, first: Id, second: Id) -> Herd { @take_turn(first, second).herd }
+pub fn Registry.animals(self, first: Id, second: Id) -> Herd {
+  turn = @take_turn(first, second)
+  chain.check_links_are_explained(turn.herd)
+  turn.herd
+}
 
 // Reads every record as it is at one moment, while other commands wait.
 pub fn Registry.whole_herd(self) -> Herd {
@@ -229,6 +238,7 @@ pub fn Registry.whole_herd(self) -> Herd {
 
   herd = Herd.of(found)
   check_none_missing(herd)
+  chain.check_links_are_explained(herd)
   herd
 }
 
