@@ -540,3 +540,15 @@ test "whichever file is put back, a count that passes agrees with the judgments 
     }
   })
 }
+
+test "a sighting that's added after a failed init survives a power cut" with scenarios {
+  scenarios.run(main, autostart: false, () => {
+    _ = simulate(
+      replay: "error(Disk.sync_yielding, 4, failed(other)), late_power_loss(after_failed_sync, 1)",
+      () => run_command("init"),
+    )
+    _ = output_of("add A --date 2027-01-03 --place Hoanib")
+    power_loss()
+    expect output_of("count") == "1 giraffe in 1 sighting\n"
+  })
+}
