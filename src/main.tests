@@ -552,3 +552,20 @@ test "a sighting that's added after a failed init survives a power cut" with sce
     expect output_of("count") == "1 giraffe in 1 sighting\n"
   })
 }
+
+test "however init ended, and whether or not it's run again, an added sighting lasts"
+    with scenarios {
+  set_time_limit(120s)
+  is_run_again = each(true, false)
+  scenarios.run(main, autostart: false, () => {
+    first_run = simulate(() => run_command("init"))
+    if is_run_again { _ = output_of("init") }
+    if run_command("add A --date 2027-01-03 --place Hoanib").exit_code != 0 {
+      expect first_run.exit_code != 0 and not is_run_again
+      return
+    }
+
+    power_loss()
+    expect output_of("count") == "1 giraffe in 1 sighting\n"
+  })
+}
