@@ -26,6 +26,8 @@ pub fn open(folder: Path, wait: Duration) -> Registry {
     fail NoRegistry { folder: folder.display() }
   }
 
+  // An init that was killed may have left folders that a power cut would undo, with all in them.
+  io.sync(folder)
   Registry { folder, wait }
 }
 
