@@ -569,3 +569,12 @@ test "however init ended, and whether or not it's run again, an added sighting l
     expect output_of("count") == "1 giraffe in 1 sighting\n"
   })
 }
+
+test "whatever fails, adding a merged record's sighting again loses no judgment" with scenarios {
+  set_time_limit(120s)
+  with_two_rivals(() => {
+    saved = file_of("A")
+    _ = simulate(() => run_command("add A --date 2027-01-03 --place Hoanib"))
+    expect file_of("A") == saved
+  })
+}

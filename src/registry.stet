@@ -447,6 +447,11 @@ fn Registry.check_rivals(self, herd: Herd) {
 fn Registry.settle(self) { io.sync("{@folder}/records") }
 
 fn Registry.find(self, id: Id) -> Record? {
+  // A file that can't be read is never taken for one that isn't there.
+  claim if succeeds and result is none {
+    any io.read(path, _) failed io.Error { reason: :missing, .. } { path == @path_of(id) }
+  }
+
   saved = io.read(@path_of(id)) catch io.Error { reason: :missing, .. } { return none }
   record = json.decode_saved<Record>(saved) catch e {
     fail Damage { id, problem: "can't be read: {e}" }
@@ -478,7 +483,9 @@ fn Registry.load(self, id: Id) -> Record {
 fn Registry.save(self, held: Locks, record: Record) {
   proved require held.folder == @folder
   claim if succeeds { io.save returned _ }
-  claim before io.save(path, _, durable) { path == @path_of(record.id) and durable }
+  claim before io.save(path, contents, durable) {
+    path == @path_of(record.id) and contents == (json.encode(record) + "\n").bytes and durable
+  }
 
   io.save(@path_of(record.id), json.encode(record) + "\n")
 }
