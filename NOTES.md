@@ -11,6 +11,14 @@
   saved in that file since: the record's link, and the differences that named it first. If another
   record was merged by way of that link, the animal that it joined is reported as damaged. Otherwise
   it's just what a crash before each of them leaves, so no command can notice it.
+- **Should a merge read the whole registry?** Here it reads its two animals and their rivals, so that
+  reviewers don't hold each other up. If nobody runs `count` after a restore, a merge can then join
+  animals that the saved judgments keep apart. That takes several restored files, or one that has
+  lost its link, or a difference from a release that didn't list it in both records. Reading
+  everything would stop that, and add about half a second to a merge at 50,000 sightings.
+- **Should there be a repair command, or a list of all records?** Here there's neither. Most damage
+  is mended by hand, as README.md says. If a record that no other names loses its file, the head
+  count just falls.
 
 ## Rules that must always hold
 1. Two animals that were declared different never end up in one record, however indirect or

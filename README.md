@@ -36,6 +36,8 @@ again: nothing is done twice, and there's nothing to repair.
 
 The registry is the folder `giraffes`, or the one given by `--registry`. Everyone who uses it needs
 to write its files, so reviewers with their own accounts need a shared group and a umask of 002.
+Make the folder before `init`, as in `install -d -g GROUP -m 2775 giraffes`, so that new files get
+that group.
 Keep it on a disk of the machine where they run the commands. A command waits for the locks that it
 needs, or with `--wait 30s` gives up on one after that long.
 Have everyone use the same release, since an earlier one may report a later one's files as damaged.
@@ -47,6 +49,17 @@ Have everyone use the same release, since an earlier one may report a later one'
 | 2 | A mistake in the command, or an unknown record or registry |
 | 3 | The disk or the output failed, or the registry is damaged |
 | 4 | It gave up waiting for a lock |
+
+## Restoring files
+Restore the whole folder if you can, while nobody is working. If you put back single files, run
+`count` before anything else. Other commands read only some records, so until `count` passes, they
+may leave out a sighting or accept a judgment that they should refuse.
+
+| If `count` says that a record | Then |
+|-|-|
+| is missing | Put its file back. Adding it again wouldn't bring back its judgments |
+| was merged by a judgment about another animal | Make the judgment that the old file lost again, or do as below |
+| forwards to one that doesn't list it, or isn't joined to it | Note the `link` in its file, delete that, and make its judgment again |
 
 ## How it works
 Each record is a JSON file. A merge follows the links from both identifiers, and takes an `flock` on
@@ -73,7 +86,8 @@ for 50,000 sightings.
   This assumes an undamaged registry, and that nobody else changes an animal while it's locked.
 - A command locks records in order of identifier. It holds those locks from the read that a save is
   based on until its last save.
-- A saved record keeps its sighting and its earlier judgments, whichever command saves it.
+- A saved record keeps its sighting and its earlier judgments, whichever command saves it. A file
+  that can't be read is never taken for a missing one.
 - A judgment that's refused or already known saves nothing.
 - A link or a difference is only saved once the other record has been saved with it listed, and only
   then counts as recorded. Each save asks for a durable write.
@@ -93,16 +107,17 @@ for 50,000 sightings.
   them unlisted. So an old copy of one file, put back by hand, can't hide a difference that's in
   another. Old copies of several files can, and so can one if the difference was saved by a release
   that didn't yet list it in its second record.
-- `count` checks the links and differences of the whole registry, so run it after restoring files.
-  Nothing notices that a restored file has lost its own judgments (see NOTES.md).
+- `count` checks the links, merges and differences of the whole registry. It can't notice a lost
+  judgment or file that no other file depends on (see NOTES.md).
 
 **Only tested:**
 - That the locks really keep others out and never deadlock, and that `count` and a full `history`
   hold theirs. Pairs of commands are interleaved at each file operation, three race in simulation,
   and eight real processes race while some are killed.
-- That no sighting or recorded judgment is lost or doubled by a crash. A kill, a power cut and a
-  failing disk are simulated at each file operation.
-- That the check before a merge finds what it should, with drawn judgments and any one file put back.
+- That no sighting or recorded judgment is lost or doubled by a crash, even one in `init`.
+  A kill, a power cut and a failing disk are simulated at each file operation.
+- That the check before a merge finds what it should, and that a `count` which passes agrees with the
+  judgments that are left, with drawn judgments and any one file put back.
 - That a record reads back from its JSON, that a command ends, and that it reports no damage in a
   sound registry. The proofs about answers cover just the commands that give one.
 - Reading the command line, choosing which animals to lock, and printing the answers. Exit codes,
