@@ -59,7 +59,7 @@ may leave out a sighting or accept a judgment that they should refuse.
 |-|-|
 | is missing | Put its file back. Adding it again wouldn't bring back its judgments |
 | was merged by a judgment about another animal | Make the judgment that the old file lost again, or do as below |
-| forwards to one that doesn't list it, or isn't joined to it | Note the `link` in its file, delete that, and make its judgment again |
+| forwards to one that doesn't list it, or isn't joined to it | Cut the `link` field out of its file, and make the judgment that the field shows again |
 
 ## How it works
 Each record is a JSON file. A merge follows the links from both identifiers, and takes an `flock` on
