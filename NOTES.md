@@ -1,46 +1,47 @@
 # Notes
 
 ## Open questions
-- **Can a wrong judgment be taken back?** SPEC.md doesn't say. Here it can't, and nor can a sighting
-  be corrected: the first of two contradictory judgments stands, and the second is refused.
-- **Does a record begin with more than one sighting?** Here each sighting opens a record of its own,
-  so every later sighting of an animal is backed by a reviewer's judgment.
-- **Which record does a merge keep?** Here it's the one with the earlier sighting, so a well-known
-  animal keeps its identifier, and the order of the merges doesn't matter.
-- **What should putting back an old copy of a file do?** Here it takes back the judgments that were
-  saved in that file since: the record's link, and the differences that named it first. If another
-  record was merged by way of that link, the animal that it joined is reported as damaged. Otherwise
-  it's just what a crash before each of them leaves, so no command can notice it.
-- **Should a merge read the whole registry?** Here it reads its two animals and their rivals, so that
-  reviewers don't hold each other up. If nobody runs `count` after a restore, a merge can then join
-  animals that the saved judgments keep apart. That takes several restored files, or one that has
-  lost its link, or a difference from a release that didn't list it in both records. Reading
-  everything would stop that, and add about half a second to a merge at 50,000 sightings.
-- **Should there be a repair command, or a list of all records?** Here there's neither. Most damage
-  is mended by hand, as README.md says. If a record that no other names loses its file, the head
-  count just falls.
+- **Can a sighting be corrected?** Neither SPEC.md nor the tickets say. Here it can't: only a
+  judgment can be taken back.
 
 ## Rules that must always hold
-1. Two animals that were declared different never end up in one record, however indirect or
+1. Two animals with a standing difference never end up in one record, however indirect or
    simultaneous the merges are.
 2. Every identifier that was ever added leads to exactly one current record, with no loops.
-3. No sighting is lost or shown twice, even if a merge is killed or the power fails.
-4. A judgment that was reported as recorded is never forgotten.
-5. A judgment is refused only if earlier ones contradict it, and the refusal shows their chain.
+3. No sighting is lost or shown twice, even if a command is killed or the power fails.
+4. No judgment or retraction that was reported as saved is ever erased.
+5. A judgment is refused only if standing ones contradict it, and the refusal shows their chain.
 6. Reviewers never deadlock, and commands that run at once act as if they ran one after another.
+7. The animals, counts, histories, chains and refusals are just what the standing judgments give, as
+   if the retracted ones had never been made.
+8. A retraction happens whole or not at all, even amid other commands, a kill or a power cut, and
+   leaves nothing to repair.
 
 ## Other rules
-- Of two records with sightings on the same day, a merge keeps the identifier that sorts first.
+- Each sighting opens one record. An animal's current record is the one with its earliest sighting,
+  after a merge or a split. Of two on the same day, it's the identifier that sorts first.
 - An identifier is case-sensitive, and has 1 to 200 ASCII letters, digits, dots, dashes or
   underscores, led by a letter or a digit, since it names a file.
 - Adding a sighting again with the same details changes nothing. With other details, it's refused.
-- A judgment that already follows from earlier ones succeeds and shows their chain, but isn't saved.
+- A judgment that already follows from others shows the chain from before it, and is saved like any
+  other. It isn't saved if that very pair has a standing judgment, or is one record named twice.
+- A refused judgment is never saved, so a retraction doesn't revive it.
+- Any reviewer may retract the standing judgment that compared exactly two identifiers, in either
+  order. The pair can then be judged afresh. If it has none, nothing changes: that succeeds if it
+  ever had one, and is refused if it never did.
+- When an animal comes apart, a difference stays with the two records that it named.
+- `judgments` lists each judgment that names a record of the animal once, retracted or not. They're
+  in order of the time they were made, and then of the first identifier and the second.
 - A record is the same animal as itself, so declaring it different from itself is refused.
 - Records that nobody has merged count as separate animals, so the head count falls as review goes on.
-- If several chains would explain a refusal, a shortest one is shown.
-- A refusal and its chain go to standard output. Judgments are dated in UTC.
+- If several chains would explain a refusal, a shortest one is shown. Which one depends only on the
+  standing judgments.
+- A refusal and its chain go to standard output. Judgments and retractions are dated in UTC.
 - A merge reports damage, and changes nothing, if a record that was declared different from either
   animal is missing or unreadable, or forwards to one of the two without being listed there.
-- An animal whose saved judgments don't join just its records is reported as damaged, by every
+- An animal whose standing judgments don't join just its records is reported as damaged, by every
   command that reads it but a merge that leaves them all joined again.
+- Putting back an old copy of a file takes back what was saved in that file since. The owner accepts
+  the limits on this that README.md gives, so a merge doesn't read the whole registry, and there's
+  no repair command.
 - In records/, hidden files and those that don't end in .json are ignored.
