@@ -22,9 +22,10 @@ claim before Registry.save(_, _, record) {
 
 claim never uses files except [
   files.read,
-  io.sync,
   registry.create,
+  registry.open,
   Registry.save,
+  Registry.settle,
   locks.on_records,
   locks.on_everything,
 ]

@@ -22,6 +22,8 @@ pub fn create(folder: Path) {
 }
 
 pub fn open(folder: Path, wait: Duration) -> Registry {
+  claim never uses files except [files.read, io.sync]
+
   if not (io.exists("{folder}/locks") and io.exists("{folder}/records")) {
     fail NoRegistry { folder: folder.display() }
   }
@@ -444,7 +446,11 @@ fn Registry.check_rivals(self, herd: Herd) {
 
 // A command that was killed may have left a save that can be read, but that a power cut would undo.
 // This makes it durable, before anything is built on it or shown.
-fn Registry.settle(self) { io.sync("{@folder}/records") }
+fn Registry.settle(self) {
+  claim never uses files except [io.sync]
+
+  io.sync("{@folder}/records")
+}
 
 fn Registry.find(self, id: Id) -> Record? {
   // A file that can't be read is never taken for one that isn't there.
