@@ -1,6 +1,6 @@
 // Finds the judgments that make two records the same animal, or different ones.
 import ./herd { Damage, Herd }
-import ./record { Id, Record, Review }
+import ./record { Id, Match, Record, Review }
 
 part chain_proofs
 
@@ -28,10 +28,12 @@ spec fn is_saved(herd: Herd, judgment: Judgment) -> Bool {
 
 spec fn is_saved_in(record: Record, judgment: Judgment) -> Bool {
   if judgment.is_same {
-    record.link is some(link)
-      and link.review == judgment.review
-      and ((link.first == judgment.from and link.second == judgment.to)
-        or (link.first == judgment.to and link.second == judgment.from))
+    record.matches.has(Match { first: judgment.from, second: judgment.to, review: judgment.review })
+      or record.matches.has(Match {
+        first: judgment.to,
+        second: judgment.from,
+        review: judgment.review,
+      })
   } else {
     (record.id == judgment.from and record.differences.get(judgment.to) == judgment.review)
       or (record.id == judgment.to and record.differences.get(judgment.from) == judgment.review)
@@ -153,10 +155,11 @@ fn check_merges(herd: Herd) {
   claim if succeeds { merges_are_within_animals(herd) }
 
   for id, record in herd.records {
-    link = record.link else continue
-    for compared in [link.first, link.second] {
-      if herd.current.get(compared) != herd.current[id] {
-        fail Damage { id, problem: "was merged by a judgment about {compared}, another animal" }
+    for made in record.matches {
+      for compared in [made.first, made.second] {
+        if herd.current.get(compared) != herd.current[id] {
+          fail Damage { id, problem: "was merged by a judgment about {compared}, another animal" }
+        }
       }
     }
   }
@@ -166,21 +169,19 @@ fn check_merges(herd: Herd) {
 fn judgments_in(record: Record) -> List<Judgment> {
   claim every judgment: Judgment { result.has(judgment) == is_saved_in(record, judgment) }
 
-  var made = record.differences.map((other, review) => Judgment {
+  matches = record.matches.map(made => Judgment {
+    from: made.first,
+    to: made.second,
+    is_same: true,
+    review: made.review,
+  })
+
+  made = matches + record.differences.map((other, review) => Judgment {
     from: record.id,
     to: other,
     is_same: false,
     review,
   })
-
-  if record.link is some(link) {
-    made.insert(0, Judgment {
-      from: link.first,
-      to: link.second,
-      is_same: true,
-      review: link.review,
-    })
-  }
 
   turned = made.map(judgment => Judgment { ..judgment, from: judgment.to, to: judgment.from })
   made + turned

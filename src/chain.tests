@@ -1,4 +1,4 @@
-import ./record { Link, Record }
+import ./record { Link, Match, Record }
 import ./samples { Model, Sample, Step, review, sample_herd, seen }
 
 fn spelled(herd: Herd, from: Id, to: Id) -> Text {
@@ -31,9 +31,11 @@ test "of two differences, the nearer is shown" {
 }
 
 test "a link whose judgment is about other records is damage" {
-  link = Link { to: "A", first: "A", second: each("A", "Z"), review: review() }
-  herd =
-    Herd.of([Record { ..seen("A", 1), absorbed: Set.of(["B"]) }, Record { ..seen("B", 2), link }])
+  matches = Set.of([Match { first: "A", second: each("A", "Z"), review: review() }])
+  herd = Herd.of([
+    Record { ..seen("A", 1), absorbed: Set.of(["B"]) },
+    Record { ..seen("B", 2), link: Link { to: "A" }, matches },
+  ])
   expect between(herd, "A", "B") fails Damage { .. }
 }
 

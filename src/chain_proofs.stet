@@ -18,7 +18,7 @@ spec fn is_useful(herd: Herd, from: Id, to: Id, judgment: Judgment) -> Bool {
 
 spec fn merges_are_within_animals(herd: Herd) -> Bool {
   every _, record in herd.records {
-    if record.link is some(link) { herd.are_one(link.first, link.second) }
+    every made in record.matches { herd.are_one(made.first, made.second) }
   }
 }
 

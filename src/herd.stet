@@ -1,6 +1,6 @@
 // The rules about records, with no files or locks. A Herd holds whole animals: every one in the
 // registry for a head count, or just the two that a judgment is about.
-import ./record { Id, Link, Record, Review }
+import ./record { Id, Link, Match, Record, Review }
 
 part census, whole
 
@@ -182,7 +182,7 @@ pub fn Herd.merge(edit self, first: Id, second: Id, review: Review) -> Merge {
       }
   }
 
-  // No sighting or judgment is added, lost or moved, apart from the one new link. The kept record
+  // No sighting or judgment is added, lost or moved, apart from the one new match. The kept record
   // only lists the retired one, so it's harmless to save that and then crash.
   claim @records.size == (old @records).size
   claim if result is :merged(kept, retired) {
@@ -193,7 +193,11 @@ pub fn Herd.merge(edit self, first: Id, second: Id, review: Review) -> Merge {
             now.absorbed.has(other) == (was.absorbed.has(other) or other == retired)
           }
         } else if id == retired {
-          identical(now, Record { ..was, link: Link { to: kept, first, second, review } })
+          identical(now, Record { ..was, link: Link { to: kept }, matches: now.matches })
+            and every made: Match {
+              now.matches.has(made)
+                == (was.matches.has(made) or made == Match { first, second, review })
+            }
         } else {
           identical(now, was)
         }
@@ -209,7 +213,8 @@ pub fn Herd.merge(edit self, first: Id, second: Id, review: Review) -> Merge {
   var kept = copy @current[first], retired = copy @current[second]
   if @records[retired].precedes(@records[kept]) { swap(edit kept, edit retired) }
   @records[kept].absorbed.add(retired)
-  @records[retired].link = Link { to: kept, first, second, review }
+  @records[retired].link = Link { to: kept }
+  @records[retired].matches.add(Match { first, second, review })
   redirect(edit @current, retired, kept)
   :merged(kept, retired)
 }

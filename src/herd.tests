@@ -1,9 +1,7 @@
 import ./record { Link }
 import ./samples { Model, Sample, Step, review, sample_herd, seen }
 
-fn forwarding(record: Record, to: Id) -> Record {
-  Record { ..record, link: Link { to, first: record.id, second: to, review: review() } }
-}
+fn forwarding(record: Record, to: Id) -> Record { Record { ..record, link: Link { to } } }
 
 fn listing(record: Record, id: Id) -> Record { Record { ..record, absorbed: Set.of([id]) } }
 

@@ -15,9 +15,11 @@ pub data Sighting { date: time.Date, place: Name, note: Text = "" }
 // Who made a judgment, when and why.
 pub data Review { reviewer: Name, at: Moment, note: Text = "" }
 
-// A forwarding link. `first` and `second` are the records that the reviewer compared, which may
-// have been retired long before.
-pub data Link { to: Id, first: Id, second: Id, review: Review }
+// A judgment that two records are the same animal. They may have been retired long before.
+pub data Match { first: Id, second: Id, review: Review }
+
+// A forwarding link. It's the matches that say why the two records are one animal.
+pub data Link { to: Id }
 
 pub data Record {
   id: Id,
@@ -27,6 +29,8 @@ pub data Record {
   // The records that may forward to this one. A merge lists one here before it writes the link, so
   // after a crash an entry may name a record that doesn't.
   absorbed: Set<Id> = Set(),
+  // Judgments about any records of this animal. A merge saves its match along with its link.
+  matches: Set<Match> = Set(),
   // The records that a reviewer declared different from this one. Only one of the pair says so.
   differences: Map<Id, Review> = Map(),
   // The records that may hold a difference from this one, so that it can be found from either end.
@@ -34,7 +38,41 @@ pub data Record {
   opposed_by: Set<Id> = Set(),
 }
 
-pub Record is Json { is_saved = true }
+pub Record is Json {
+  is_saved = true
+  version = 2
+
+  fn upgrade(take old: RecordV1) -> Record {
+    var record = Record {
+      id: old.id,
+      sighting: old.sighting,
+      absorbed: old.absorbed,
+      differences: old.differences,
+      opposed_by: old.opposed_by,
+    }
+
+    if old.link is some(link) {
+      record.link = Link { to: link.to }
+      record.matches.add(Match { first: link.first, second: link.second, review: link.review })
+    }
+
+    record
+  }
+}
+
+// Earlier releases kept a merge's judgment inside its link.
+data LinkV1 { to: Id, first: Id, second: Id, review: Review }
+
+data RecordV1 {
+  id: Id,
+  sighting: Sighting,
+  link: LinkV1? = none,
+  absorbed: Set<Id> = Set(),
+  differences: Map<Id, Review> = Map(),
+  opposed_by: Set<Id> = Set(),
+}
+
+pub RecordV1 is Json
 
 fn is_id(text: Str) -> Bool {
   first = text.get(0) else return false
@@ -63,6 +101,7 @@ pub spec fn Record.keeps(self, was: Record) -> Bool {
   @id == was.id
     and @sighting == was.sighting
     and (was.link is none or @link == was.link)
+    and (every made in was.matches { @matches.has(made) })
     and (every other, review in was.differences { @differences.get(other) == review })
     and (every other in was.absorbed { @absorbed.has(other) })
     and every other in was.opposed_by { @opposed_by.has(other) }
@@ -73,16 +112,32 @@ pub spec fn Record.names(self, other: Id) -> Bool {
   @absorbed.has(other)
     or @differences.has(other)
     or @opposed_by.has(other)
-    or (@link is some(link) and (link.to == other or link.first == other or link.second == other))
+    or @link?.to == other
+    or any made in @matches { made.first == other or made.second == other }
 }
 
 pub fn Record.named(self) -> List<Id> {
   claim every other: Id { result.has(other) == @names(other) }
 
   var ids = @absorbed.keys() + @differences.keys() + @opposed_by.keys()
-  if @link is some(link) { ids.append([link.to, link.first, link.second]) }
+  if @link is some(link) { ids.push(link.to) }
+  for made in @matches { ids.append([made.first, made.second]) }
   ids
 }
 
 expect Id.of("DSC_0412.b-2") is not none
 expect Id.of(each("", ".hidden", "-x", "a/b", "a b", "é", "x".repeat(201))) is none
+
+test "an earlier release's link is read as a link and a match, and saved as those" {
+  review = `"review":{"reviewer":"Uapi","at":"2026-12-23T08:00:00Z","note":"torn ear"}`
+  record = json.decode_saved<Record>(
+    `{"id":"C","sighting":{"date":"2026-12-20","place":"Purros"},`
+      + `"link":{"to":"A","first":"D","second":"B",`
+      + review
+      + `},"absorbed":["D"]}`
+  )
+  expect record.link == Link { to: "A" } and record.absorbed.keys() == ["D"]
+  expect record.matches.map(made => "{made.first} {made.second} {made.review.note}")
+    == ["D B torn ear"]
+  expect json.decode_saved<Record>(json.encode(record)) == record
+}
