@@ -1,13 +1,10 @@
 // Finds the judgments that make two records the same animal, or different ones.
 import ./herd { Damage, Herd }
-import ./record { Id, Match, Record, Review }
+import ./record { Id, Judgment, Record }
 
 part chain_proofs
 
-// One judgment, turned to face the way that the chain runs.
-pub data Judgment { from: Id, to: Id, is_same: Bool, review: Review }
-
-// Each of these judgments was saved, each begins where the last ended, and at most one is a
+// Each of these judgments was saved, and is turned to begin where the last ended. At most one is a
 // difference, since two would show nothing.
 pub spec fn is_chain(herd: Herd, chain: [Judgment], from: Id, to: Id) -> Bool {
   (every judgment in chain { is_saved(herd, judgment) })
@@ -27,17 +24,7 @@ spec fn is_saved(herd: Herd, judgment: Judgment) -> Bool {
 }
 
 spec fn is_saved_in(record: Record, judgment: Judgment) -> Bool {
-  if judgment.is_same {
-    record.matches.has(Match { first: judgment.from, second: judgment.to, review: judgment.review })
-      or record.matches.has(Match {
-        first: judgment.to,
-        second: judgment.from,
-        review: judgment.review,
-      })
-  } else {
-    (record.id == judgment.from and record.differences.get(judgment.to) == judgment.review)
-      or (record.id == judgment.to and record.differences.get(judgment.from) == judgment.review)
-  }
+  record.holds(judgment) or record.holds(judgment.turned())
 }
 
 // Returns the shortest chain of judgments from one record to the other, or none if they're
@@ -169,22 +156,8 @@ fn check_merges(herd: Herd) {
 fn judgments_in(record: Record) -> List<Judgment> {
   claim every judgment: Judgment { result.has(judgment) == is_saved_in(record, judgment) }
 
-  matches = record.matches.map(made => Judgment {
-    from: made.first,
-    to: made.second,
-    is_same: true,
-    review: made.review,
-  })
-
-  made = matches + record.differences.map((other, review) => Judgment {
-    from: record.id,
-    to: other,
-    is_same: false,
-    review,
-  })
-
-  turned = made.map(judgment => Judgment { ..judgment, from: judgment.to, to: judgment.from })
-  made + turned
+  made = record.judgments()
+  made + made.map(judgment => judgment.turned())
 }
 
 // How a record was first reached, and by how many judgments. The search's start has none.

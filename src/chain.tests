@@ -1,4 +1,4 @@
-import ./record { Link, Match, Record }
+import ./record { Link, Match, Record, Review }
 import ./samples { Model, Sample, Step, review, sample_herd, seen }
 
 fn spelled(herd: Herd, from: Id, to: Id) -> Text {
@@ -84,20 +84,19 @@ test "whatever would be refused has a shortest, unbroken chain of judgments that
   from: Sample,
   to: Sample,
 ) {
-  var herd = sample_herd(), model = Model {}, saved = List<Step>()
+  var herd = sample_herd(), model = Model {}
   for number, step in steps {
     numbered = Review { ..review(), note: "{number}" }
     _ = model.accepts(step)
-    is_new = if step.is_same {
-      herd.merge(step.first.id, step.second.id, numbered) is :merged(..)
+    if step.is_same {
+      _ = herd.merge(step.first.id, step.second.id, numbered)
     } else {
-      herd.separate(step.first.id, step.second.id, numbered) is :separated
+      _ = herd.separate(step.first.id, step.second.id, numbered)
     }
-
-    if is_new { saved.push(step) }
   }
 
   are_same = model.are_same(from, to)
+  saved = copy model.standing
   are_different = not model.accepts(Step { is_same: true, first: from, second: to })
   found = between(herd, from.id, to.id)
   expect (found is not none) == (are_same or are_different)

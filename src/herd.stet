@@ -1,6 +1,6 @@
 // The rules about records, with no files or locks. A Herd holds whole animals: every one in the
 // registry for a head count, or just the two that a judgment is about.
-import ./record { Id, Link, Match, Record, Review }
+import ./record { Id, Judgment, Link, Match, Record, Review }
 
 part census, whole
 
@@ -164,14 +164,53 @@ fn Herd.holds_difference(self, holder: Id, against: Id) -> Bool {
   false
 }
 
-pub type Merge = merged(kept: Id, retired: Id) | already_same | refused
+pub spec fn Herd.stands(self, judgment: Judgment) -> Bool {
+  any _, record in @records { record.holds(judgment) }
+}
+
+// A standing judgment names just these two identifiers, in either order.
+pub spec fn Herd.are_compared(self, first: Id, second: Id) -> Bool {
+  any judgment: Judgment { @stands(judgment) and judgment.compares(first, second) }
+}
+
+pub fn Herd.judgment_of(self, first: Id, second: Id) -> Judgment? {
+  claim (result is not none) == @are_compared(first, second)
+  claim if result is some(judgment) { @stands(judgment) and judgment.compares(first, second) }
+
+  for _, record in @records {
+    for judgment in record.judgments() {
+      if judgment.compares(first, second) { return judgment }
+    }
+  }
+
+  none
+}
+
+// A confirmation already follows from other judgments, but is saved all the same. A repeat isn't.
+pub type Merge = merged(kept: Id, retired: Id) | confirmed | repeated | refused
 
 // Declares that two records are one animal.
 pub fn Herd.merge(edit self, first: Id, second: Id, review: Review) -> Merge {
   require @records.has(first), @records.has(second)
   claim (result is :refused) == (old self).stand_apart(first, second)
-  claim (result is :already_same) == ((old @current)[first] == (old @current)[second])
-  claim result is :merged(..) or identical(self, old self)
+  claim (result is :confirmed | :repeated) == (old self).are_one(first, second)
+  claim if (old self).are_one(first, second) {
+    (result is :repeated) == (first == second or (old self).are_compared(first, second))
+  }
+
+  claim if result is :repeated | :refused { identical(self, old self) }
+
+  // A confirmation adds its match to the first record, and changes nothing else.
+  claim if result is :confirmed {
+    identical(@current, old @current) and every id, was in old @records {
+      @records.get(id) is some(now)
+        and identical(now, Record { ..was, matches: now.matches })
+        and every made: Match {
+          now.matches.has(made)
+            == (was.matches.has(made) or (id == first and made == Match { first, second, review }))
+        }
+    }
+  }
 
   // It joins these two animals, and no others.
   claim if result is :merged(kept, retired) {
@@ -196,7 +235,9 @@ pub fn Herd.merge(edit self, first: Id, second: Id, review: Review) -> Merge {
           identical(now, Record { ..was, link: Link { to: kept }, matches: now.matches })
             and every made: Match {
               now.matches.has(made)
-                == (was.matches.has(made) or made == Match { first, second, review })
+                == (was.matches.has(made)
+                  or (made == Match { first, second, review }
+                    and not (old self).are_compared(first, second)))
             }
         } else {
           identical(now, was)
@@ -204,8 +245,13 @@ pub fn Herd.merge(edit self, first: Id, second: Id, review: Review) -> Merge {
     }
   }
 
+  is_new = first != second and @judgment_of(first, second) is none
   match @relation(first, second) {
-    :same => return :already_same
+    :same if is_new => {
+      @records[first].matches.add(Match { first, second, review })
+      return :confirmed
+    }
+    :same => return :repeated
     :different => return :refused
     :undecided => {}
   }
@@ -214,7 +260,12 @@ pub fn Herd.merge(edit self, first: Id, second: Id, review: Review) -> Merge {
   if @records[retired].precedes(@records[kept]) { swap(edit kept, edit retired) }
   @records[kept].absorbed.add(retired)
   @records[retired].link = Link { to: kept }
-  @records[retired].matches.add(Match { first, second, review })
+
+  // The pair can only have a match already if this is mending a link that was lost in a restore.
+  if is_new {
+    @records[retired].matches.add(Match { first, second, review })
+  }
+
   redirect(edit @current, retired, kept)
   :merged(kept, retired)
 }
@@ -229,15 +280,19 @@ fn redirect(edit current: Map<Id, Id>, retired: Id, kept: Id) {
   }
 }
 
-pub type Separation = separated | already_different | refused
+pub type Separation = separated | confirmed | repeated | refused
 
 // Declares that two records are different animals. `first` holds that, and `second` lists `first`.
 pub fn Herd.separate(edit self, first: Id, second: Id, review: Review) -> Separation {
   require @records.has(first), @records.has(second)
   claim (result is :refused) == ((old @current)[first] == (old @current)[second])
-  claim (result is :already_different) == (old self).stand_apart(first, second)
+  claim (result is :confirmed | :repeated) == (old self).stand_apart(first, second)
+  claim if (old self).stand_apart(first, second) {
+    (result is :repeated) == (old self).are_compared(first, second)
+  }
+
   claim result is :refused or @stand_apart(first, second)
-  claim result is :separated or identical(self, old self)
+  claim if result is :repeated | :refused { identical(self, old self) }
   claim identical(@current, old @current) and @records.size == (old @records).size
 
   // No sighting or judgment is added, lost or moved, apart from the one new difference.
@@ -247,11 +302,11 @@ pub fn Herd.separate(edit self, first: Id, second: Id, review: Review) -> Separa
       and (every other: Id {
         now.opposed_by.has(other)
           == (was.opposed_by.has(other)
-            or (result is :separated and id == second and other == first))
+            or (result is :separated | :confirmed and id == second and other == first))
       })
       and every other: Id {
         now.differences.get(other)
-          == if result is :separated and id == first and other == second {
+          == if result is :separated | :confirmed and id == first and other == second {
             review
           } else {
             was.differences.get(other)
@@ -259,15 +314,16 @@ pub fn Herd.separate(edit self, first: Id, second: Id, review: Review) -> Separa
       }
   }
 
-  match @relation(first, second) {
+  outcome: Separation = match @relation(first, second) {
     :same => return :refused
-    :different => return :already_different
-    :undecided => {}
+    :different if @judgment_of(first, second) is not none => return :repeated
+    :different => :confirmed
+    :undecided => :separated
   }
 
   @records[second].opposed_by.add(first)
   @records[first].differences[second] = review
-  :separated
+  outcome
 }
 
 // Following one or more links never comes back to where it began, and never changes which current

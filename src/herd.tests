@@ -44,14 +44,20 @@ test "a merge is refused through other merges on both sides" {
   expect herd.merge("D", "C", review()) == :merged("D", "C")
   expect herd.merge("B", "D", review()) == :refused
   expect herd.merge("D", "B", review()) == :refused
-  expect herd.separate("D", "B", review()) == :already_different
+  expect herd.separate("D", "B", review()) == :confirmed
+  expect herd.separate("B", "D", review()) == :repeated
   expect herd.separate("B", "A", review()) == :refused
 }
 
 test "a record is the same animal as itself" {
   var herd = sample_herd()
-  expect herd.merge("A", "A", review()) == :already_same
+  expect herd.merge("A", "A", review()) == :repeated
   expect herd.separate("A", "A", review()) == :refused
+}
+
+fn standing_in(herd: Herd) -> Set<(Id, Id, Bool)> {
+  judgments = herd.records.values().flat_map(record => record.judgments())
+  Set.of(judgments.map(judgment => (judgment.from, judgment.to, judgment.is_same)))
 }
 
 test "judgments agree with the model, and their records read back" (steps: List<Step>) {
@@ -65,6 +71,7 @@ test "judgments agree with the model, and their records read back" (steps: List<
 
     expect is_accepted == model.accepts(step)
     expect herd.head_count() == model.head_count()
+    expect standing_in(herd) == Set.of(model.standing.map(made => made.spelled()))
     for sample in Sample.all { expect herd.current[sample.id] == model.current(sample) }
     expect Herd.of(herd.records.values()) == herd
   }

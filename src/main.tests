@@ -135,6 +135,38 @@ test "retired identifiers still work, and one animal can't be declared two" with
   })
 }
 
+test "a confirmation shows the chain from before it, and then shortens that chain" with scenarios {
+  with_samples(() => {
+    (verdict, verb) = each(("same", "is the same as"), ("different", "is different from"))
+    _ = output_of("same A B --by Uapi")
+    _ = output_of("{verdict} B C --by Uapi")
+    chain = output_of("why C A")
+    expect chain.lines().size == 3
+    expect output_of("{verdict} C A --by Tangeni") == "Already known: {chain}"
+    expect output_of("why A C").lines()[1..] == ["  A {verb} C  Tangeni  {today()}"]
+  })
+}
+
+test "a judgment that's repeated, refused or about one record saves nothing" with scenarios {
+  with_two_rivals(() => {
+    files = Sample.all.map(sample => file_of(sample.id))
+    for (arguments, exit_code) in [
+      ("same A B", 0),
+      ("same B A", 0),
+      ("different A C", 0),
+      ("different C A", 0),
+      ("same A A", 0),
+      ("different A A", 1),
+      ("same B D", 1),
+      ("different B A", 1),
+    ] {
+      expect run_command("{arguments} --by Tangeni").exit_code == exit_code
+    }
+
+    expect Sample.all.map(sample => file_of(sample.id)) == files
+  })
+}
+
 test "an unknown record is a mistake" with scenarios {
   with_samples(() => {
     expect run_command("{each("same", "different")} {each("A Z", "Z A")} --by Uapi")
@@ -287,6 +319,15 @@ test "whatever fails, a judgment is made whole or not at all" with scenarios {
   with_two_rivals(() => check_all_or_nothing(command, reads: state_reads))
 }
 
+test "whatever fails, so is a confirmation" with scenarios {
+  set_time_limit(120s)
+  command = each("same E A --by Uapi", "different B D --by Uapi")
+  with_two_rivals(() => {
+    _ = output_of("same E B --by Uapi")
+    check_all_or_nothing(command, reads: state_reads)
+  })
+}
+
 // The crash may leave F listed in B with no link. F then goes to B's rival if it's still free.
 test "an interrupted merge doesn't confuse a later, different one" with scenarios {
   set_time_limit(120s)
@@ -419,9 +460,23 @@ fn end_of_links(id: Id) -> Id {
   end_of_links(link.to)
 }
 
-// Returns the steps that were reported as new differences.
+// A judgment that a command saved, and the record whose file it was saved in.
+data Saved { step: Step, holder: Text }
+
+fn saved_by(steps: [Step]) -> List<Saved> {
+  steps.filter_map(step => {
+    was = file_of(step.first.id)
+    match run_command(command_for(step)).stdout.words().list() {
+      ["Merged:", retired, ..] => Saved { step, holder: retired }
+      ["Recorded:", first, ..] => Saved { step, holder: first }
+      ["Already", "known:", first, ..] if file_of(first) != was => Saved { step, holder: first }
+      else => none
+    }
+  })
+}
+
 fn recorded_differences(steps: [Step]) -> List<Step> {
-  steps.filter(step => run_command(command_for(step)).stdout.starts_with("Recorded"))
+  saved_by(steps).map(saved => saved.step).filter(step => not step.is_same)
 }
 
 test "whichever file is put back, no merges override a difference that's in another" (
@@ -504,14 +559,15 @@ test "making the lost judgment again mends that, and repeating the other doesn't
   })
 }
 
-// A judgment that was reported as new, and the record whose file it was saved in.
-data Saved { step: Step, holder: Text }
-
-fn saved_by(steps: [Step]) -> List<Saved> {
-  steps.filter_map(step => match run_command(command_for(step)).stdout.words().list() {
-    ["Merged:", retired, ..] => Saved { step, holder: retired }
-    ["Recorded:", first, ..] => Saved { step, holder: first }
-    else => none
+test "making a judgment again mends a link that was cut out, and doesn't save it twice"
+    with scenarios {
+  with_samples(() => {
+    _ = output_of("same A B --by Uapi")
+    linked = json.decode_saved<Record>(file_of("A"))
+    write_file("giraffes/records/A.json", json.encode(Record { ..linked, link: none }))
+    expect run_command("count").exit_code == 3
+    expect output_of("same B A --by Tangeni") == "Merged: A now forwards to B.\n"
+    expect json.decode_saved<Record>(file_of("A")) == linked
   })
 }
 

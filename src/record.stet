@@ -18,6 +18,15 @@ pub data Review { reviewer: Name, at: Moment, note: Text = "" }
 // A judgment that two records are the same animal. They may have been retired long before.
 pub data Match { first: Id, second: Id, review: Review }
 
+// A judgment of either kind. The reviewer named `from` first, though a chain may turn it around.
+pub data Judgment { from: Id, to: Id, is_same: Bool, review: Review }
+
+pub fn Judgment.turned(self) -> Judgment { Judgment { ..self, from: @to, to: @from } }
+
+pub fn Judgment.compares(self, first: Id, second: Id) -> Bool {
+  (@from == first and @to == second) or (@from == second and @to == first)
+}
+
 // A forwarding link. It's the matches that say why the two records are one animal.
 pub data Link { to: Id }
 
@@ -92,6 +101,27 @@ pub fn Record.precedes(self, other: Record) -> Bool {
   } else {
     @sighting.date < other.sighting.date
   }
+}
+
+pub spec fn Record.holds(self, judgment: Judgment) -> Bool {
+  if judgment.is_same {
+    @matches.has(Match { first: judgment.from, second: judgment.to, review: judgment.review })
+  } else {
+    @id == judgment.from and @differences.get(judgment.to) == judgment.review
+  }
+}
+
+pub fn Record.judgments(self) -> List<Judgment> {
+  claim every judgment: Judgment { result.has(judgment) == @holds(judgment) }
+
+  matches = @matches.map(made => Judgment {
+    from: made.first,
+    to: made.second,
+    is_same: true,
+    review: made.review,
+  })
+
+  matches + @differences.map((to, review) => Judgment { from: @id, to, is_same: false, review })
 }
 
 // This still has the sighting, the judgments and the entries that the record had before.

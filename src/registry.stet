@@ -7,7 +7,7 @@ import json
 import ./chain
 import ./herd { Damage, Herd, Merge, Separation, has_id, search_finds }
 import ./locks { Locks }
-import ./record { Id, Record, Review, Sighting }
+import ./record { Id, Match, Record, Review, Sighting }
 
 // `wait` is how long to wait for any one lock.
 pub type Registry { folder: Path, wait: Duration }
@@ -49,14 +49,28 @@ pub spec fn is_update_under(held: Locks, record: Record) -> Bool {
   }
 }
 
-// When their animals were read under these locks, no judgments related the two records.
-spec fn is_undecided_under(held: Locks, first: Id, second: Id) -> Bool {
+// When their animals were read under these locks, this judgment of the two records would have been
+// neither a contradiction nor a repeat.
+spec fn is_new_judgment_under(held: Locks, first: Id, second: Id, is_same: Bool) -> Bool {
   any Registry.read_animals(_, read_under) returned some(herd) {
     identical(read_under, held)
       and herd.records.has(first)
       and herd.records.has(second)
-      and not herd.are_one(first, second)
-      and not herd.stand_apart(first, second)
+      and first != second
+      and if herd.are_one(first, second) {
+        is_same and not herd.are_compared(first, second)
+      } else if herd.stand_apart(first, second) {
+        not is_same and not herd.are_compared(first, second)
+      } else {
+        true
+      }
+  }
+}
+
+// The record's link is the one that it had when it was read.
+spec fn has_old_link(record: Record) -> Bool {
+  any Registry.read_animals returned some(herd) {
+    herd.records.get(record.id) is some(was) and was.link == record.link
   }
 }
 
@@ -79,7 +93,7 @@ pub fn Registry.add(self, id: Id, sighting: Sighting) -> Addition {
   :added
 }
 
-// Declares that two records are one animal. Returns their animals as it left them, too.
+// Declares that two records are one animal. Returns their animals as it found them, too.
 pub fn Registry.merge(self, first: Id, second: Id, review: Review) -> (Merge, Herd) {
   // The answer is the one that the animals give, as they were read under the locks.
   claim if succeeds {
@@ -87,30 +101,32 @@ pub fn Registry.merge(self, first: Id, second: Id, review: Review) -> (Merge, He
       herd.records.has(first)
         and herd.records.has(second)
         and (result.0 is :refused) == herd.stand_apart(first, second)
-        and (result.0 is :already_same) == herd.are_one(first, second)
+        and (result.0 is :confirmed | :repeated) == herd.are_one(first, second)
     }
   }
 
   // A saved record keeps its sighting and its earlier judgments.
   claim before Registry.save(_, held, record) { is_update_under(held, record) }
 
-  // A judgment that's refused or already known saves nothing, even if the command then fails.
-  claim if succeeds and result.0 is not :merged(..) { Registry.save never called }
-  claim before Registry.save(_, held, _) { is_undecided_under(held, first, second) }
+  // A judgment that's refused or repeated saves nothing, even if the command then fails.
+  claim if succeeds and result.0 is :refused | :repeated { Registry.save never called }
+  claim before Registry.save(_, held, _) { is_new_judgment_under(held, first, second, true) }
 
-  // A record is only saved as this judgment left it, and once the animals' rivals have been
-  // checked.
+  // A record is only saved as this judgment left it, and in a merge only once the animals' rivals
+  // have been checked.
   claim before Registry.save(_, _, record) {
     any Herd.merge(herd, one, other, by) returned _ {
       (one, other, by) == (first, second, review) and herd.holds(record)
     }
   }
 
-  claim before Registry.save { Registry.check_rivals returned _ }
+  claim before Registry.save {
+    Registry.check_rivals returned _ or Herd.merge returned :confirmed
+  }
 
-  // A link is only saved once the record that it leads to has been saved with it listed.
+  // A new link is only saved once the record that it leads to has been saved with it listed.
   claim before Registry.save(_, _, record) {
-    if record.link is some(link) {
+    if record.link is some(link) and not has_old_link(record) {
       any Registry.save(_, _, kept) returned _ {
         kept.id == link.to and kept.absorbed.has(record.id)
       }
@@ -123,24 +139,35 @@ pub fn Registry.merge(self, first: Id, second: Id, review: Review) -> (Merge, He
     }
   }
 
-  var turn = @take_turn(first, second)
-  outcome = turn.herd.merge(first, second, review)
+  claim if succeeds and result.0 is :confirmed {
+    any Registry.save(_, _, record) returned _ {
+      record.matches.has(Match { first, second, review })
+    }
+  }
 
-  // This comes after the merge, so that making a lost judgment again mends the animal.
-  chain.check_links_are_explained(turn.herd)
-  if outcome is :merged(kept, retired) {
-    @check_rivals(turn.herd)
-    @save(turn.held, turn.herd.records[kept])
+  turn = @take_turn(first, second)
+  var herd = copy turn.herd
+  outcome = herd.merge(first, second, review)
 
-    // The merge happens when this file is renamed into place. No sighting moves, so a crash before
-    // then leaves nothing to repair.
-    @save(turn.held, turn.herd.records[retired])
+  // A merge is checked by its result, so that making a lost judgment again mends the animal.
+  chain.check_links_are_explained(if outcome is :merged(..) { herd } else { turn.herd })
+  match outcome {
+    :merged(kept, retired) => {
+      @check_rivals(herd)
+      @save(turn.held, herd.records[kept])
+
+      // The merge happens when this file is renamed into place. No sighting moves, so a crash
+      // before then leaves nothing to repair.
+      @save(turn.held, herd.records[retired])
+    }
+    :confirmed => @save(turn.held, herd.records[first])
+    :repeated | :refused => {}
   }
 
   (outcome, turn.herd)
 }
 
-// Declares that two records are different animals. Returns their animals as it left them, too.
+// Declares that two records are different animals. Returns their animals as it found them, too.
 pub fn Registry.separate(self, first: Id, second: Id, review: Review) -> (Separation, Herd) {
   // The answer is the one that the animals give, as they were read under the locks.
   claim if succeeds {
@@ -148,16 +175,16 @@ pub fn Registry.separate(self, first: Id, second: Id, review: Review) -> (Separa
       herd.records.has(first)
         and herd.records.has(second)
         and (result.0 is :refused) == herd.are_one(first, second)
-        and (result.0 is :already_different) == herd.stand_apart(first, second)
+        and (result.0 is :confirmed | :repeated) == herd.stand_apart(first, second)
     }
   }
 
   // A saved record keeps its sighting and its earlier judgments.
   claim before Registry.save(_, held, record) { is_update_under(held, record) }
 
-  // A judgment that's refused or already known saves nothing, even if the command then fails.
-  claim if succeeds and result.0 is not :separated { Registry.save never called }
-  claim before Registry.save(_, held, _) { is_undecided_under(held, first, second) }
+  // A judgment that's refused or repeated saves nothing, even if the command then fails.
+  claim if succeeds and result.0 is :refused | :repeated { Registry.save never called }
+  claim before Registry.save(_, held, _) { is_new_judgment_under(held, first, second, false) }
 
   // A record is only saved as this judgment left it.
   claim before Registry.save(_, _, record) {
@@ -175,20 +202,21 @@ pub fn Registry.separate(self, first: Id, second: Id, review: Review) -> (Separa
     }
   }
 
-  claim if succeeds and result.0 is :separated {
+  claim if succeeds and result.0 is :separated | :confirmed {
     any Registry.save(_, _, record) returned _ {
       record.id == first and record.differences.has(second)
     }
   }
 
-  var turn = @take_turn(first, second)
+  turn = @take_turn(first, second)
   chain.check_links_are_explained(turn.herd)
-  outcome = turn.herd.separate(first, second, review)
-  if outcome is :separated {
-    @save(turn.held, turn.herd.records[second])
+  var herd = copy turn.herd
+  outcome = herd.separate(first, second, review)
+  if outcome is :separated | :confirmed {
+    @save(turn.held, herd.records[second])
 
     // As in a merge, it's the last rename that makes the judgment.
-    @save(turn.held, turn.herd.records[first])
+    @save(turn.held, herd.records[first])
   }
 
   (outcome, turn.herd)

@@ -4,7 +4,7 @@ import time
 import unicode
 import ./chain
 import ./herd { Herd, Merge, Separation }
-import ./record { Id, Record }
+import ./record { Id, Judgment, Record }
 import ./registry { Addition }
 
 pub data Report { text: Text, is_refusal: Bool = false }
@@ -25,7 +25,7 @@ pub fn addition(id: Id, outcome: Addition) -> Report {
 pub fn merge(herd: Herd, first: Id, second: Id, outcome: Merge) -> Report {
   match outcome {
     :merged(kept, retired) => Report { text: "Merged: {retired} now forwards to {kept}.\n" }
-    :already_same => Report { text: "Already known: {relation(herd, first, second)}" }
+    :confirmed | :repeated => Report { text: "Already known: {relation(herd, first, second)}" }
     :refused => refusal(relation(herd, first, second))
   }
 }
@@ -33,7 +33,7 @@ pub fn merge(herd: Herd, first: Id, second: Id, outcome: Merge) -> Report {
 pub fn separation(herd: Herd, first: Id, second: Id, outcome: Separation) -> Report {
   match outcome {
     :separated => Report { text: "Recorded: {first} and {second} are different animals.\n" }
-    :already_different => Report { text: "Already known: {relation(herd, first, second)}" }
+    :confirmed | :repeated => Report { text: "Already known: {relation(herd, first, second)}" }
     :refused => refusal(relation(herd, first, second))
   }
 }
@@ -52,7 +52,7 @@ pub fn relation(herd: Herd, first: Id, second: Id) -> Text {
 }
 
 // The empty cell indents the row.
-fn judgment_row(judgment: chain.Judgment) -> List<Text> {
+fn judgment_row(judgment: Judgment) -> List<Text> {
   verb = if judgment.is_same { "is the same as" } else { "is different from" }
   review = judgment.review
   [

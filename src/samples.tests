@@ -28,29 +28,47 @@ pub fn sample_herd() -> Herd {
 
 pub data Step { is_same: Bool, first: Sample, second: Sample }
 
-// The spec in its plainest form: each sample wears its animal's label, and there are no links.
-pub data Model { labels: List<Int> = [0, 1, 2, 3, 4, 5], differences: List<Step> = [] }
+pub fn Step.spelled(self) -> (Id, Id, Bool) { (@first.id, @second.id, @is_same) }
 
-pub fn Model.are_same(self, first: Sample, second: Sample) -> Bool {
-  @labels[Int(first)] == @labels[Int(second)]
+fn Step.compares(self, first: Sample, second: Sample) -> Bool {
+  Set.of([@first.id, @second.id]) == Set.of([first.id, second.id])
 }
 
-// Tries the step, and takes it back if a declared difference is then within one animal.
-pub fn Model.accepts(edit self, step: Step) -> Bool {
-  var next = copy self
-  if step.is_same {
-    (from, to) = (@labels[Int(step.first)], @labels[Int(step.second)])
-    next.labels = @labels.map(label => if label == from { to } else { label })
-  } else {
-    next.differences.push(step)
+// The spec in its plainest form: all that's kept is the standing judgments, and there are no links.
+pub data Model { standing: List<Step> = [] }
+
+// Each sample wears its animal's label.
+fn Model.labels(self) -> List<Int> {
+  var labels: List<Int> = [0, 1, 2, 3, 4, 5]
+  for step in @standing.filter(step => step.is_same) {
+    (from, to) = (labels[Int(step.first)], labels[Int(step.second)])
+    labels = labels.map(label => if label == from { to } else { label })
   }
 
-  if next.differences.any(pair => next.are_same(pair.first, pair.second)) { return false }
-  self = next
+  labels
+}
+
+pub fn Model.are_same(self, first: Sample, second: Sample) -> Bool {
+  labels = @labels()
+  labels[Int(first)] == labels[Int(second)]
+}
+
+// Tries the step, and refuses it if a declared difference is then within one animal.
+pub fn Model.accepts(edit self, step: Step) -> Bool {
+  next = Model { ..self, standing: @standing + [step] }
+  if next.standing.any(made => not made.is_same and next.are_same(made.first, made.second)) {
+    return false
+  }
+
+  if step.first != step.second
+      and not @standing.any(made => made.compares(step.first, step.second)) {
+    self = next
+  }
+
   true
 }
 
-pub fn Model.head_count(self) -> Int { Set.of(@labels).size }
+pub fn Model.head_count(self) -> Int { Set.of(@labels()).size }
 
 pub fn Model.current(self, sample: Sample) -> Id {
   animal = Sample.all.filter(other => @are_same(sample, other))
