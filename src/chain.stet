@@ -112,6 +112,9 @@ fn judgments_by_start(herd: Herd, from: Id, to: Id) -> Map<Id, List<Judgment>> {
     }))
   }
 
+  // Of two chains that are equally short, the choice mustn't depend on which files hold them, since
+  // a judgment that has been retracted may have decided that.
+  useful.sort_by(judgment => (judgment.review.at, judgment.to[..]))
   by_start = useful.group_by(judgment => copy judgment.from)
   prove is_by_start(by_start)
   prove every judgment: Judgment { is_listed(by_start, judgment) == useful.has(judgment) }

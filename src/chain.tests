@@ -30,6 +30,16 @@ test "of two differences, the nearer is shown" {
   expect spelled(herd, "D", "F") == "D=C C/F"
 }
 
+test "of two equal chains, the same one is shown in whatever order they were saved" {
+  var pairs: List<(Id, Id)> = [("A", "B"), ("B", "D"), ("A", "C"), ("C", "D")]
+  pairs.swap(0, each(0..4))
+  pairs.swap(1, each(1..4))
+  pairs.swap(2, each(2..4))
+  var herd = sample_herd()
+  for (first, second) in pairs { _ = herd.merge(first, second, review()) }
+  expect spelled(herd, "A", "D") == "A=B B=D"
+}
+
 test "a link whose judgment is about other records is damage" {
   matches = Set.of([Match { first: "A", second: each("A", "Z"), review: review() }])
   herd = Herd.of([
