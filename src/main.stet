@@ -45,6 +45,7 @@ type Command =
   | count                                        // print the head count
   | history(id: Id?)                             // list the sightings of one animal, or of each
   | why(first: Id, second: Id)                   // show the judgments that relate two records
+  | judgments(id: Id)                            // list the judgments about an animal
 
 data Seen {
   date: time.Date,  // the day of the sighting, such as 2027-01-05
@@ -92,6 +93,10 @@ fn run(options: Options) -> Report {
     :history(none) => Report { text: report.histories(shared_records.whole_herd()) }
     :why(first, second) => Report {
       text: report.relation(shared_records.animals(first, second), first, second),
+    }
+    :judgments(id) => {
+      (animal, records) = shared_records.animal_and_all_records(id)
+      Report { text: report.judgments(animal, id, records) }
     }
   }
 }

@@ -223,6 +223,76 @@ test "why explains two records, and changes nothing" with scenarios {
   })
 }
 
+// The ticket's registry, as the release before this one wrote it.
+fn with_twiga(scene: fn()) {
+  scenarios.run(main, autostart: false, () => {
+    _ = output_of("init")
+    for (id, contents) in [
+      (
+        "G17",
+        `{"id":"G17","sighting":{"date":"2026-11-20","place":"Hoanib river","note":""},`
+          + `"absorbed":[],"differences":{},"opposed_by":["G60"]}`,
+      ),
+      (
+        "G52",
+        `{"id":"G52","sighting":{"date":"2026-12-19","place":"Purros","note":""},`
+          + `"link":{"to":"Twiga","first":"G52","second":"Twiga","review":`
+          + `{"reviewer":"Ndapewa","at":"2026-12-22T08:00:00Z","note":"star on the neck"}},`
+          + `"absorbed":[],"differences":{},"opposed_by":[]}`,
+      ),
+      (
+        "G60",
+        `{"id":"G60","sighting":{"date":"2026-12-20","place":"Purros","note":""},`
+          + `"link":{"to":"Twiga","first":"G60","second":"G52","review":`
+          + `{"reviewer":"Tangeni","at":"2026-12-23T08:00:00Z","note":"torn left ear"}},`
+          + `"absorbed":[],"differences":{"G17":`
+          + `{"reviewer":"Uapi","at":"2026-12-21T08:00:00.000Z","note":"bull and cow"}},`
+          + `"opposed_by":[]}`,
+      ),
+      (
+        "G61",
+        `{"id":"G61","sighting":{"date":"2026-12-28","place":"Sesfontein","note":""},`
+          + `"link":{"to":"Twiga","first":"G61","second":"G60","review":`
+          + `{"reviewer":"Uapi","at":"2026-12-29T08:00:00Z","note":"right flank"}},`
+          + `"absorbed":[],"differences":{},"opposed_by":[]}`,
+      ),
+      (
+        "Twiga",
+        `{"id":"Twiga","sighting":{"date":"2026-11-02","place":"Hoanib river","note":""},`
+          + `"absorbed":["G52","G60","G61"],"differences":{},"opposed_by":[]}`,
+      ),
+    ] {
+      write_file("giraffes/records/{id}.json", contents + "\n")
+    }
+
+    scene()
+  })
+}
+
+test "an animal's judgments are listed oldest first, whichever file holds them" with scenarios {
+  with_twiga(() => {
+    expect output_of("judgments G61") == """
+      Twiga: 4 judgments
+        G60 is different from G17  Uapi     2026-12-21  bull and cow
+        G52 is the same as Twiga   Ndapewa  2026-12-22  star on the neck
+        G60 is the same as G52     Tangeni  2026-12-23  torn left ear
+        G61 is the same as G60     Uapi     2026-12-29  right flank
+
+      """
+    expect output_of("judgments G17")
+      == "G17: 1 judgment\n  G60 is different from G17  Uapi  2026-12-21  bull and cow\n"
+  })
+}
+
+test "an animal may have no judgments, and an unknown one is a mistake" with scenarios {
+  with_two_rivals(() => {
+    write_file("giraffes/records/A (copy).json", file_of("A"))
+    expect output_of("judgments F") == "F: 0 judgments\n"
+    expect run_command("judgments Z")
+      == CommandResult { exit_code: 2, stderr: "giraffe: there's no record Z\n" }
+  })
+}
+
 fn command_for(step: Step) -> Text {
   "{if step.is_same { "same" } else { "different" }} {step.first.id} {step.second.id} --by Uapi"
 }
@@ -430,7 +500,8 @@ test "nor can an old copy of a record that's further down the links" with scenar
   })
 }
 
-test "a difference that an earlier release saved still stands" with scenarios {
+// The first release didn't list a difference in its second record.
+fn with_an_unlisted_difference(scene: fn()) {
   with_samples(() => {
     write_file(
       "giraffes/records/A.json",
@@ -439,7 +510,14 @@ test "a difference that an earlier release saved still stands" with scenarios {
     )
     _ = output_of("same A B --by Uapi")
     _ = output_of("same C D --by Uapi")
+    scene()
+  })
+}
+
+test "a difference that an earlier release saved still stands" with scenarios {
+  with_an_unlisted_difference(() => {
     expect run_command("same {each("B D", "D B")} --by Uapi").exit_code == 1
+    expect output_of("judgments {each("B", "D")}").contains("  A is different from C  Uapi")
   })
 }
 

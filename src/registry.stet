@@ -229,6 +229,22 @@ pub fn Registry.animals(self, first: Id, second: Id) -> Herd {
   turn.herd
 }
 
+// Reads a record's animal, and every record that may hold a judgment about it. That's all of them,
+// since the first release didn't list a difference in its second record. Other animals needn't be
+// locked, since only our lock's holder can change what they say about ours.
+pub fn Registry.animal_and_all_records(self, id: Id) -> (Herd, List<Record>) {
+  turn = @take_turn(id, id)
+  chain.check_links_are_explained(turn.herd)
+  names = io.list_names("{@folder}/records")
+  var others = Set.of(names.filter_map(name => Id.of(try name.strip_suffix(".json"))))
+
+  // A listing may miss a file that's being replaced, so this doesn't rely on it for the rest.
+  for _, record in turn.herd.records { others.add_all(record.opposed_by) }
+  others.retain(other => not turn.herd.records.has(other))
+  records = turn.herd.records.values() + others.map(other => @load(other))
+  (turn.herd, records)
+}
+
 // Reads every record as it is at one moment, while other commands wait.
 pub fn Registry.whole_herd(self) -> Herd {
   claim if succeeds {

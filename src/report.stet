@@ -4,6 +4,7 @@ import time
 import unicode
 import ./chain
 import ./herd { Herd, Merge, Separation }
+import ./ledger
 import ./record { Id, Judgment, Record }
 import ./registry { Addition }
 
@@ -40,14 +41,14 @@ pub fn separation(herd: Herd, first: Id, second: Id, outcome: Separation) -> Rep
 
 // Says what's known about two records, followed by the judgments that show it.
 pub fn relation(herd: Herd, first: Id, second: Id) -> Text {
-  judgments = chain.between(herd, first, second) else return "{first} and {second} are undecided.\n"
-  verdict = if judgments.all(judgment => judgment.is_same) {
+  steps = chain.between(herd, first, second) else return "{first} and {second} are undecided.\n"
+  verdict = if steps.all(judgment => judgment.is_same) {
     "the same animal"
   } else {
     "different animals"
   }
 
-  rows = judgments.map(judgment => judgment_row(judgment))
+  rows = steps.map(judgment => judgment_row(judgment))
   "{first} and {second} are {verdict}.\n{unicode.format_table(rows, [])}"
 }
 
@@ -62,6 +63,13 @@ fn judgment_row(judgment: Judgment) -> List<Text> {
     "{time.date(review.at)}",
     review.note,
   ]
+}
+
+// Lists the judgments in the records that are about the animal of `id`.
+pub fn judgments(animal: Herd, id: Id, records: [Record]) -> Text {
+  listed = ledger.about(animal, records)
+  rows = listed.map(judgment => judgment_row(judgment))
+  "{animal.current[id]}: {listed.size.with_noun("judgment")}\n{unicode.format_table(rows, [])}"
 }
 
 pub fn head_count(herd: Herd) -> Report {
