@@ -1,8 +1,8 @@
 // The rules about records, with no files or locks. A Herd holds whole animals: every one in the
 // registry for a head count, or just the two that a judgment is about.
-import ./record { Id, Judgment, Link, Match, Record, Review }
+import ./record { Id, Judgment, Link, Match, Record, Retraction, Review }
 
-part census, whole
+part census, moves, whole
 
 pub type Herd {
   pub readonly records: Map<Id, Record>,
@@ -11,7 +11,8 @@ pub type Herd {
 }
   claim links_are_sound(@records, @current)
   claim differences_are_kept(@records, @current)
-  claim every method {
+  // A move may take a link or a match to another record, and has its own claims.
+  claim every method except [rearrange] {
     every id, was in old @records { @records.get(id) is some(now) and now.keeps(was) }
   }
 

@@ -76,3 +76,40 @@ test "judgments agree with the model, and their records read back" (steps: List<
     expect Herd.of(herd.records.values()) == herd
   }
 }
+
+// A and C both forward to B, and each holds the match that merged it: A with B, and C with A.
+fn herd_of_three() -> Herd {
+  var herd = sample_herd()
+  _ = herd.merge("A", "B", review())
+  _ = herd.merge("C", "A", review())
+  herd
+}
+
+test "a move that would change an answer isn't allowed" {
+  made = Match { first: "C", second: "A", review: review() }
+  expect not herd_of_three().allows(
+    each(
+      Move { id: "C", change: :relink("A") },
+      Move { id: "C", change: :relink("E") },
+      Move { id: "D", change: :relink("B") },
+      Move { id: "C", change: :drop_matches([Held { made, holder: "C" }]) },
+      Move { id: "C", change: :drop_matches([Held { made, holder: "A" }]) },
+      Move { id: "B", change: :add_matches([Held { made, holder: "A" }]) },
+      Move { id: "D", change: :add_matches([Held { made, holder: "C" }]) },
+    )
+  )
+}
+
+test "once the moves are made, a change to one record splits the animal" {
+  var herd = herd_of_three()
+  judgment = herd.judgment_of("B", "A") else panic("they were compared")
+  expect not herd.is_ready("A", judgment)
+  herd.rearrange(Move { id: "A", change: :absorb(["C"]) })
+  herd.rearrange(Move { id: "C", change: :relink("A") })
+  herd.rearrange(Move { id: "B", change: :cite("A") })
+  expect herd.current["C"] == "B"
+
+  split = herd.after(Retraction { judgment, review: review() }, "A", is_split: true)
+  expect split.current["C"] == "A" and split.head_count() == 5
+  expect split.judgment_of("A", "B") is none and split.judgment_of("A", "C") is not none
+}

@@ -27,6 +27,9 @@ pub fn Judgment.compares(self, first: Id, second: Id) -> Bool {
   (@from == first and @to == second) or (@from == second and @to == first)
 }
 
+// A judgment that no longer stands, and who took it back.
+pub data Retraction { judgment: Judgment, review: Review }
+
 // A forwarding link. It's the matches that say why the two records are one animal.
 pub data Link { to: Id }
 
@@ -38,13 +41,18 @@ pub data Record {
   // The records that may forward to this one. A merge lists one here before it writes the link, so
   // after a crash an entry may name a record that doesn't.
   absorbed: Set<Id> = Set(),
-  // Judgments about any records of this animal. A merge saves its match along with its link.
+  // Standing judgments about any records of this animal. A merge saves its match along with its
+  // link. A retraction that was interrupted may have left a match in two records.
   matches: Set<Match> = Set(),
   // The records that a reviewer declared different from this one. Only one of the pair says so.
   differences: Map<Id, Review> = Map(),
   // The records that may hold a difference from this one, so that it can be found from either end.
   // As with `absorbed`, the entry is saved first, and a crash may leave it with nothing behind it.
   opposed_by: Set<Id> = Set(),
+  // These never move, so after a later split they may be about another animal.
+  retractions: List<Retraction> = [],
+  // The other records that may hold a retraction which names this one. This too is saved first.
+  retracted_in: Set<Id> = Set(),
 }
 
 pub Record is Json {
@@ -103,7 +111,7 @@ pub fn Record.precedes(self, other: Record) -> Bool {
   }
 }
 
-pub spec fn Record.holds(self, judgment: Judgment) -> Bool {
+pub fn Record.holds(self, judgment: Judgment) -> Bool {
   if judgment.is_same {
     @matches.has(Match { first: judgment.from, second: judgment.to, review: judgment.review })
   } else {
@@ -124,17 +132,44 @@ pub fn Record.judgments(self) -> List<Judgment> {
   matches + @differences.map((to, review) => Judgment { from: @id, to, is_same: false, review })
 }
 
-// This still has the sighting, the judgments and the entries that the record had before.
-pub spec fn Record.keeps(self, was: Record) -> Bool {
+pub fn Record.retract(edit self, retraction: Retraction) {
+  require @holds(retraction.judgment)
+  claim every judgment: Judgment {
+    @holds(judgment) == ((old self).holds(judgment) and judgment != retraction.judgment)
+  }
+
+  claim @follows(old self) and @retractions == old @retractions + [retraction]
+
+  Judgment { from, to, is_same, review } = retraction.judgment
+  if is_same {
+    _ = @matches.swap_remove(Match { first: from, second: to, review })
+  } else {
+    _ = @differences.swap_remove(to)
+  }
+
+  @retractions.push(retraction)
+}
+
+// This still has the sighting, the retractions and the entries that the record had before.
+pub spec fn Record.follows(self, was: Record) -> Bool {
   opaque
 
   @id == was.id
     and @sighting == was.sighting
+    and (every retraction in was.retractions { @retractions.has(retraction) })
+    and (every other in was.absorbed { @absorbed.has(other) })
+    and (every other in was.opposed_by { @opposed_by.has(other) })
+    and every other in was.retracted_in { @retracted_in.has(other) }
+}
+
+// It still has its link and its standing judgments, too.
+pub spec fn Record.keeps(self, was: Record) -> Bool {
+  opaque
+
+  @follows(was)
     and (was.link is none or @link == was.link)
     and (every made in was.matches { @matches.has(made) })
-    and (every other, review in was.differences { @differences.get(other) == review })
-    and (every other in was.absorbed { @absorbed.has(other) })
-    and every other in was.opposed_by { @opposed_by.has(other) }
+    and every other, review in was.differences { @differences.get(other) == review }
 }
 
 // This record's file shows that the other one was added, since no command names an unknown record.
@@ -142,16 +177,19 @@ pub spec fn Record.names(self, other: Id) -> Bool {
   @absorbed.has(other)
     or @differences.has(other)
     or @opposed_by.has(other)
+    or @retracted_in.has(other)
     or @link?.to == other
-    or any made in @matches { made.first == other or made.second == other }
+    or (any made in @matches { made.first == other or made.second == other })
+    or any past in @retractions { past.judgment.from == other or past.judgment.to == other }
 }
 
 pub fn Record.named(self) -> List<Id> {
   claim every other: Id { result.has(other) == @names(other) }
 
-  var ids = @absorbed.keys() + @differences.keys() + @opposed_by.keys()
+  var ids = @absorbed.keys() + @differences.keys() + @opposed_by.keys() + @retracted_in.keys()
   if @link is some(link) { ids.push(link.to) }
   for made in @matches { ids.append([made.first, made.second]) }
+  for past in @retractions { ids.append([past.judgment.from, past.judgment.to]) }
   ids
 }
 
