@@ -125,12 +125,7 @@ fn judgments_by_start(herd: Herd, from: Id, to: Id) -> Map<Id, List<Judgment>> {
 // record, put back by hand, has no link, though other records may have been merged by way of it.
 pub fn check_links_are_explained(herd: Herd) {
   check_merges(herd)
-  var merges = List<Judgment>()
-  for _, record in herd.records {
-    merges.append(judgments_in(record).filter(judgment => judgment.is_same))
-  }
-
-  by_start = merges.group_by(judgment => copy judgment.from)
+  by_start = merges_in(herd).group_by(judgment => copy judgment.from)
   var joined = Set<Id>()
   for id, end in herd.current {
     if id == end { continue }
@@ -139,6 +134,22 @@ pub fn check_links_are_explained(herd: Herd) {
       fail Damage { id, problem: "isn't joined to {end} by the saved judgments" }
     }
   }
+}
+
+// Returns the records that would still be joined to this one, if it weren't for a judgment.
+pub fn joined_without(herd: Herd, id: Id, left_out: Judgment) -> Set<Id> {
+  others =
+    merges_in(herd).filter(judgment => judgment != left_out and judgment.turned() != left_out)
+  Set.of(search(others.group_by(judgment => copy judgment.from), id).keys())
+}
+
+fn merges_in(herd: Herd) -> List<Judgment> {
+  var merges = List<Judgment>()
+  for _, record in herd.records {
+    merges.append(judgments_in(record).filter(judgment => judgment.is_same))
+  }
+
+  merges
 }
 
 fn check_merges(herd: Herd) {

@@ -1,5 +1,5 @@
 import ./record { Link }
-import ./samples { Model, Sample, Step, review, sample_herd, seen }
+import ./samples { Model, Sample, Step, review, sample_herd, seen, standing_in }
 
 fn forwarding(record: Record, to: Id) -> Record { Record { ..record, link: Link { to } } }
 
@@ -53,11 +53,6 @@ test "a record is the same animal as itself" {
   var herd = sample_herd()
   expect herd.merge("A", "A", review()) == :repeated
   expect herd.separate("A", "A", review()) == :refused
-}
-
-fn standing_in(herd: Herd) -> Set<(Id, Id, Bool)> {
-  judgments = herd.records.values().flat_map(record => record.judgments())
-  Set.of(judgments.map(judgment => (judgment.from, judgment.to, judgment.is_same)))
 }
 
 test "judgments agree with the model, and their records read back" (steps: List<Step>) {

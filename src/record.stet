@@ -21,6 +21,10 @@ pub data Match { first: Id, second: Id, review: Review }
 // A judgment of either kind. The reviewer named `from` first, though a chain may turn it around.
 pub data Judgment { from: Id, to: Id, is_same: Bool, review: Review }
 
+pub fn Match.judgment(self) -> Judgment {
+  Judgment { from: @first, to: @second, is_same: true, review: @review }
+}
+
 pub fn Judgment.turned(self) -> Judgment { Judgment { ..self, from: @to, to: @from } }
 
 pub fn Judgment.compares(self, first: Id, second: Id) -> Bool {
@@ -122,14 +126,8 @@ pub fn Record.holds(self, judgment: Judgment) -> Bool {
 pub fn Record.judgments(self) -> List<Judgment> {
   claim every judgment: Judgment { result.has(judgment) == @holds(judgment) }
 
-  matches = @matches.map(made => Judgment {
-    from: made.first,
-    to: made.second,
-    is_same: true,
-    review: made.review,
-  })
-
-  matches + @differences.map((to, review) => Judgment { from: @id, to, is_same: false, review })
+  @matches.map(made => made.judgment())
+    + @differences.map((to, review) => Judgment { from: @id, to, is_same: false, review })
 }
 
 pub fn Record.retract(edit self, retraction: Retraction) {

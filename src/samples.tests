@@ -26,6 +26,11 @@ pub fn sample_herd() -> Herd {
   Herd.of(Sample.all.map(sample => seen(sample.id, sample.day)))
 }
 
+pub fn standing_in(herd: Herd) -> Set<(Id, Id, Bool)> {
+  judgments = herd.records.values().flat_map(record => record.judgments())
+  Set.of(judgments.map(judgment => (judgment.from, judgment.to, judgment.is_same)))
+}
+
 pub data Step { is_same: Bool, first: Sample, second: Sample }
 
 pub fn Step.spelled(self) -> (Id, Id, Bool) { (@first.id, @second.id, @is_same) }
@@ -34,8 +39,11 @@ fn Step.compares(self, first: Sample, second: Sample) -> Bool {
   Set.of([@first.id, @second.id]) == Set.of([first.id, second.id])
 }
 
-// The spec in its plainest form: all that's kept is the standing judgments, and there are no links.
-pub data Model { standing: List<Step> = [] }
+// A drawn pair seldom has a judgment, so a retraction draws a number that chooses one.
+pub type Action = judge(Step) | retract(choice: u8)
+
+// The spec in its plainest form: all that's kept is the judgments, and there are no links.
+pub data Model { standing: List<Step> = [], retracted: List<Step> = [] }
 
 // Each sample wears its animal's label.
 fn Model.labels(self) -> List<Int> {
@@ -66,6 +74,21 @@ pub fn Model.accepts(edit self, step: Step) -> Bool {
   }
 
   true
+}
+
+pub fn Model.chosen(self, choice: u8) -> Step? {
+  if @standing.is_empty() { none } else { @standing[Int(choice) % @standing.size] }
+}
+
+pub type Answer = retracted | already_retracted | refused
+
+pub fn Model.retract(edit self, first: Sample, second: Sample) -> Answer {
+  if @standing.find_where(step => step.compares(first, second)) is some(at) {
+    @retracted.push(@standing.remove(at))
+    return :retracted
+  }
+
+  if @retracted.any(step => step.compares(first, second)) { :already_retracted } else { :refused }
 }
 
 pub fn Model.head_count(self) -> Int { Set.of(@labels()).size }
