@@ -12,12 +12,16 @@ import ./report { Report }
 // Every command holds its locks from the read that a save is based on until that save is done,
 // and loses nothing that it read.
 claim before Registry.save(_, held, record) {
-  registry.is_new_under(held, record) or registry.is_update_under(held, record)
+  registry.is_new_under(held, record)
+    or registry.is_update_under(held, record)
+    or registry.is_retraction_under(held, record)
 }
 
-// No command saves a record twice, so none overwrites its own change with what it read before.
+// No command overwrites its own change with what it read before. Only a retraction saves a record
+// twice, and it saves each as its latest step left it.
 claim before Registry.save(_, _, record) {
-  every Registry.save(_, _, earlier) returned _ { earlier.id != record.id }
+  Registry.retract called
+    or every Registry.save(_, _, earlier) returned _ { earlier.id != record.id }
 }
 
 claim never uses files except [
@@ -42,6 +46,7 @@ type Command =
   | add(id: Id, Seen)                            // open a record for a sighting
   | same(first: Id, second: Id, Signature)       // merge two records as one animal
   | different(first: Id, second: Id, Signature)  // declare two records different animals
+  | retract(first: Id, second: Id, Signature)    // take back the judgment that compared two records
   | count                                        // print the head count
   | history(id: Id?)                             // list the sightings of one animal, or of each
   | why(first: Id, second: Id)                   // show the judgments that relate two records
@@ -54,7 +59,7 @@ data Seen {
 }
 
 data Signature {
-  reviewer: Name,   // who is making the judgment
+  reviewer: Name,   // who is making the judgment or the retraction
   note: Text = "",  // what it's based on
 }
 
@@ -87,6 +92,10 @@ fn run(options: Options) -> Report {
     :different(first, second, signature) => {
       (outcome, animals) = shared_records.separate(first, second, signature.review())
       report.separation(animals, first, second, outcome)
+    }
+    :retract(first, second, signature) => {
+      (outcome, animals) = shared_records.retract(first, second, signature.review())
+      report.withdrawal(animals, first, second, outcome)
     }
     :count => report.head_count(shared_records.whole_herd())
     :history(some(id)) => Report { text: report.histories(shared_records.animals(id, id)) }

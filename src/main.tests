@@ -169,7 +169,7 @@ test "a judgment that's repeated, refused or about one record saves nothing" wit
 
 test "an unknown record is a mistake" with scenarios {
   with_samples(() => {
-    expect run_command("{each("same", "different")} {each("A Z", "Z A")} --by Uapi")
+    expect run_command("{each("same", "different", "retract")} {each("A Z", "Z A")} --by Uapi")
       == CommandResult { exit_code: 2, stderr: "giraffe: there's no record Z\n" }
   })
 }
@@ -281,6 +281,84 @@ test "an animal's judgments are listed oldest first, whichever file holds them" 
       """
     expect output_of("judgments G17")
       == "G17: 1 judgment\n  G60 is different from G17  Uapi  2026-12-21  bull and cow\n"
+  })
+}
+
+test "a confirmation and a mistake are retracted, and the true match is then accepted"
+    with scenarios {
+  with_twiga(() => {
+    chain = """
+      G61 and G52 are the same animal.
+        G61 is the same as G60  Uapi     2026-12-29  right flank
+        G60 is the same as G52  Tangeni  2026-12-23  torn left ear
+
+      """
+    expect run_command("retract G61 G52 --by Uapi") == CommandResult {
+      exit_code: 1,
+      stdout: "Refused: no judgment compares G61 and G52.\n{chain}",
+    }
+
+    expect output_of("same G61 G52 --by Ndapewa") == "Already known: {chain}"
+    expect output_of("retract G52 G61 --by Ndapewa --note 'photo too dark'") == """
+      Retracted: G52 is the same as G61.
+      G52 and G61 are the same animal.
+        G52 is the same as G60  Tangeni  2026-12-23  torn left ear
+        G60 is the same as G61  Uapi     2026-12-29  right flank
+
+      """
+    expect output_of("retract Twiga G52 --by Uapi --note 'the star is mud'") == """
+      Retracted: Twiga is the same as G52.
+      Split into Twiga (1 sighting) and G52 (3 sightings).
+
+      """
+    expect output_of("retract G52 Twiga --by Tangeni")
+      == "Already retracted: G52 and Twiga are undecided.\n"
+    expect output_of("same G17 Twiga --by Tangeni") == "Merged: G17 now forwards to Twiga.\n"
+    expect output_of("history") == """
+      Twiga: 2 sightings
+        2026-11-02  Twiga  Hoanib river
+        2026-11-20  G17    Hoanib river
+
+      G52: 3 sightings
+        2026-12-19  G52  Purros
+        2026-12-20  G60  Purros
+        2026-12-28  G61  Sesfontein
+
+      """
+  })
+}
+
+test "a confirmed difference keeps two animals apart until it's retracted too" with scenarios {
+  with_two_rivals(() => {
+    _ = output_of("different D B --by Tangeni")
+    expect output_of("retract C A --by Ndapewa") == """
+      Retracted: C is different from A.
+      C and A are different animals.
+        C is the same as D     Uapi     {today()}
+        D is different from B  Tangeni  {today()}
+        B is the same as A     Uapi     {today()}
+
+      """
+    expect run_command("same A C --by Uapi").exit_code == 1
+    expect output_of("retract D B --by Ndapewa")
+      == "Retracted: D is different from B.\nD and B are undecided.\n"
+    expect output_of("same A C --by Uapi") == "Merged: D now forwards to B.\n"
+  })
+}
+
+test "a retraction that's repeated, refused or unsigned saves nothing" with scenarios {
+  with_two_rivals(() => {
+    _ = output_of("retract A B --by Uapi")
+    files = Sample.all.map(sample => file_of(sample.id))
+    expect output_of("retract B A --by Uapi") == "Already retracted: B and A are undecided.\n"
+    expect run_command("retract A A --by Uapi") == CommandResult {
+      exit_code: 1,
+      stdout: "Refused: no judgment compares A and A.\nA and A are the same animal.\n",
+    }
+
+    expect run_command("retract A D --by Uapi").exit_code == 1
+    expect run_command("retract C D --by ' '").exit_code == 2
+    expect Sample.all.map(sample => file_of(sample.id)) == files
   })
 }
 
@@ -518,6 +596,14 @@ test "a difference that an earlier release saved still stands" with scenarios {
   with_an_unlisted_difference(() => {
     expect run_command("same {each("B D", "D B")} --by Uapi").exit_code == 1
     expect output_of("judgments {each("B", "D")}").contains("  A is different from C  Uapi")
+  })
+}
+
+test "and it can be retracted from either end" with scenarios {
+  with_an_unlisted_difference(() => {
+    expect output_of("retract {each("A C", "C A")} --by Uapi").starts_with("Retracted: ")
+    expect output_of("retract {each("A C", "C A")} --by Uapi").starts_with("Already retracted: ")
+    expect output_of("same B D --by Uapi") == "Merged: D now forwards to B.\n"
   })
 }
 

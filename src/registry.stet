@@ -7,7 +7,8 @@ import json
 import ./chain
 import ./herd { Damage, Herd, Merge, Separation, has_id, search_finds }
 import ./locks { Locks }
-import ./record { Id, Match, Record, Review, Sighting }
+import ./plan
+import ./record { Id, Judgment, Match, Record, Retraction, Review, Sighting }
 
 // `wait` is how long to wait for any one lock.
 pub type Registry { folder: Path, wait: Duration }
@@ -46,6 +47,18 @@ pub spec fn is_new_under(held: Locks, record: Record) -> Bool {
 pub spec fn is_update_under(held: Locks, record: Record) -> Bool {
   any Registry.read_animals(_, read_under) returned some(herd) {
     identical(read_under, held) and herd.records.get(record.id) is some(was) and record.keeps(was)
+  }
+}
+
+// The record's animal was read while these locks were held, and they still are. Since then, moves
+// have changed no answer, and the record is as they left it or as the retraction after them did.
+pub spec fn is_retraction_under(held: Locks, record: Record) -> Bool {
+  any Registry.read_animals(_, read_under) returned some(was) {
+    identical(read_under, held)
+      and ((any Herd.rearrange(herd, _) returned _ { herd.means_same(was) and herd.holds(record) })
+        or any Herd.after(herd, _, _, _) returned now {
+          herd.means_same(was) and now.holds(record)
+        })
   }
 }
 
@@ -222,6 +235,83 @@ pub fn Registry.separate(self, first: Id, second: Id, review: Review) -> (Separa
   (outcome, turn.herd)
 }
 
+pub type Withdrawal = retracted(Judgment) | already_retracted | never_judged
+
+// Retracts the judgment that compared two identifiers. Returns their animals as it left them, too.
+pub fn Registry.retract(self, first: Id, second: Id, review: Review) -> (Withdrawal, Herd) {
+  // It retracts a judgment whenever the pair has one, and otherwise saves nothing.
+  claim if succeeds {
+    any Registry.read_animals returned some(herd) {
+      (result.0 is :retracted(_)) == herd.are_compared(first, second)
+    }
+  }
+
+  claim before Registry.save {
+    any Registry.read_animals returned some(herd) { herd.are_compared(first, second) }
+  }
+
+  // The pair's judgment no longer stands, and every other still does.
+  claim if succeeds and result.0 is :retracted(retracted) {
+    retracted.compares(first, second)
+      and any Registry.read_animals returned some(was) {
+        was.stands(retracted) and every judgment: Judgment {
+          result.1.stands(judgment) == (was.stands(judgment) and judgment != retracted)
+        }
+      }
+  }
+
+  claim if succeeds and result.0 is :retracted(judgment) {
+    any Registry.save(_, _, record) returned _ {
+      record.retractions.has(Retraction { judgment, review })
+    }
+  }
+
+  // The files follow the herd one change at a time, and the retraction itself comes last.
+  claim before Registry.save(_, held, record) { is_retraction_under(held, record) }
+  claim before Registry.save(_, _, record) {
+    if Herd.after called {
+      last Herd.after(_, _, keeper, _) returned now and record.id == keeper and now.holds(record)
+    } else {
+      last Herd.rearrange(now, move) returned _ and record.id == move.id and now.holds(record)
+    }
+  }
+
+  claim before Herd.rearrange { Registry.save.calls.size == Herd.rearrange.calls.size }
+  claim before Herd.after { Registry.save.calls.size == Herd.rearrange.calls.size }
+  claim before Registry.save {
+    Registry.save.calls.size < Herd.rearrange.calls.size + Herd.after.calls.size
+  }
+
+  claim if succeeds { Registry.save never failed }
+
+  var turn = @take_turn(first, second)
+  chain.check_links_are_explained(turn.herd)
+  judgment = turn.herd.judgment_of(first, second) else {
+    was_retracted = @has_retraction(turn.herd.records[first], second)
+    return (if was_retracted { :already_retracted } else { :never_judged }, turn.herd)
+  }
+
+  steps = plan.to_retract(turn.herd, judgment)
+  for move in steps.moves {
+    turn.herd.rearrange(move)
+    @save(turn.held, turn.herd.records[move.id])
+  }
+
+  herd = turn.herd.after(Retraction { judgment, review }, steps.keeper, steps.is_split)
+  chain.check_links_are_explained(herd)
+
+  // The retraction happens when this file is renamed into place. It has to come last, since in a
+  // split the keeper is then a current record, whose lock we don't hold.
+  @save(turn.held, herd.records[steps.keeper])
+  (:retracted(judgment), herd)
+}
+
+// The keeper may have left the animal since. It needn't be locked, as it never drops a retraction.
+fn Registry.has_retraction(self, record: Record, other: Id) -> Bool {
+  keepers = [record] + record.retracted_in.map(id => @load(id))
+  keepers.any(keeper => keeper.retractions.any(past => past.judgment.compares(record.id, other)))
+}
+
 // Reads the animals of two records as they are at one moment.
 pub fn Registry.animals(self, first: Id, second: Id) -> Herd {
   turn = @take_turn(first, second)
@@ -239,7 +329,10 @@ pub fn Registry.animal_and_all_records(self, id: Id) -> (Herd, List<Record>) {
   var others = Set.of(names.filter_map(name => Id.of(try name.strip_suffix(".json"))))
 
   // A listing may miss a file that's being replaced, so this doesn't rely on it for the rest.
-  for _, record in turn.herd.records { others.add_all(record.opposed_by) }
+  for _, record in turn.herd.records {
+    others.add_all(record.opposed_by.union(record.retracted_in))
+  }
+
   others.retain(other => not turn.herd.records.has(other))
   records = turn.herd.records.values() + others.map(other => @load(other))
   (turn.herd, records)
@@ -318,17 +411,18 @@ fn Registry.take_turn(self, first: Id, second: Id) -> Turn {
     ids.dedup()
     held = locks.on_records(@folder, ids, @wait)
 
-    // If either was merged elsewhere before we got its lock, then we hold the wrong lock. It has to
-    // be dropped first, since the right one may come earlier in the order. Each time around, some
-    // other merge has finished, so this can't go on forever.
+    // If either was merged elsewhere or split off before we got its lock, then we hold the wrong
+    // lock. It has to be dropped first, since the right one may come earlier in the order. Each
+    // time around, some other merge or retraction has finished, so the commands as a whole never
+    // stall.
     herd = @read_animals(held) else continue
     for id in [first, second] {
-      if not herd.records.has(id) {
+      if not herd.records.has(id) and ids.has(@follow(id)) {
         fail Damage { id, problem: "leads to a record that doesn't list it" }
       }
     }
 
-    return Turn { herd, held }
+    if herd.records.has(first) and herd.records.has(second) { return Turn { herd, held } }
   }
 }
 
@@ -381,8 +475,9 @@ spec fn agrees(whole: Herd, ends: [Id], id: Id, record: Record) -> Bool {
   }
 }
 
-// Follows forwarding links to a record that was current a moment ago. This needs no lock, since a
-// link never changes once it's written.
+// Follows forwarding links to a record that was current a moment ago. This takes no lock, so a
+// merge or a split may make that the wrong one. But it can't lead into a locked animal from
+// outside.
 fn Registry.follow(self, id: Id) -> Id {
   var record = @find(id) else fail NoSuchRecord { id }
   while record.link is some(link) {

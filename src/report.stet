@@ -6,7 +6,7 @@ import ./chain
 import ./herd { Herd, Merge, Separation }
 import ./ledger
 import ./record { Id, Judgment, Record }
-import ./registry { Addition }
+import ./registry { Addition, Withdrawal }
 
 pub data Report { text: Text, is_refusal: Bool = false }
 
@@ -39,6 +39,28 @@ pub fn separation(herd: Herd, first: Id, second: Id, outcome: Separation) -> Rep
   }
 }
 
+pub fn withdrawal(herd: Herd, first: Id, second: Id, outcome: Withdrawal) -> Report {
+  match outcome {
+    :retracted(judgment) => {
+      sequel = if judgment.is_same and herd.current[first] != herd.current[second] {
+        "Split into {animal_of(herd, first)} and {animal_of(herd, second)}.\n"
+      } else {
+        relation(herd, first, second)
+      }
+
+      Report { text: "Retracted: {first} {verb(judgment)} {second}.\n{sequel}" }
+    }
+    :already_retracted => Report { text: "Already retracted: {relation(herd, first, second)}" }
+    :never_judged =>
+      refusal("no judgment compares {first} and {second}.\n{relation(herd, first, second)}")
+  }
+}
+
+fn animal_of(herd: Herd, id: Id) -> Text {
+  current = herd.current[id]
+  "{current} ({herd.current.count((_, end) => end == current).with_noun("sighting")})"
+}
+
 // Says what's known about two records, followed by the judgments that show it.
 pub fn relation(herd: Herd, first: Id, second: Id) -> Text {
   steps = chain.between(herd, first, second) else return "{first} and {second} are undecided.\n"
@@ -52,13 +74,16 @@ pub fn relation(herd: Herd, first: Id, second: Id) -> Text {
   "{first} and {second} are {verdict}.\n{unicode.format_table(rows, [])}"
 }
 
+fn verb(judgment: Judgment) -> Str {
+  if judgment.is_same { "is the same as" } else { "is different from" }
+}
+
 // The empty cell indents the row.
 fn judgment_row(judgment: Judgment) -> List<Text> {
-  verb = if judgment.is_same { "is the same as" } else { "is different from" }
   review = judgment.review
   [
     "",
-    "{judgment.from} {verb} {judgment.to}",
+    "{judgment.from} {verb(judgment)} {judgment.to}",
     review.reviewer,
     "{time.date(review.at)}",
     review.note,
