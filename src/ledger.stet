@@ -1,25 +1,38 @@
 // Lists the judgments about one animal, for a reviewer who is looking for a mistake.
 import ./herd { Herd }
-import ./record { Judgment, Record }
+import ./record { Judgment, Record, Retraction, Review }
 
-pub spec fn is_about(animal: Herd, judgment: Judgment) -> Bool {
-  animal.records.has(judgment.from) or animal.records.has(judgment.to)
+pub data Entry { judgment: Judgment, retracted_by: Review? }
+
+spec fn is_in(record: Record, entry: Entry) -> Bool {
+  if entry.retracted_by is some(review) {
+    record.retractions.has(Retraction { judgment: entry.judgment, review })
+  } else {
+    record.holds(entry.judgment)
+  }
 }
 
 // Returns the judgments in these records that name one of the animal's, oldest first.
-pub fn about(animal: Herd, records: [Record]) -> List<Judgment> {
-  claim every judgment: Judgment {
-    result.has(judgment)
-      == (is_about(animal, judgment) and any record in records { record.holds(judgment) })
+pub fn about(animal: Herd, records: [Record]) -> List<Entry> {
+  claim every entry: Entry {
+    result.has(entry)
+      == ((animal.records.has(entry.judgment.from) or animal.records.has(entry.judgment.to))
+        and any record in records { is_in(record, entry) })
   }
 
-  claim result.all_distinct(judgment => judgment)
-
-  held = Set.of(records.flat_map(record => record.judgments()))
-  var judgments = held.keys().filter(judgment => {
-    animal.records.has(judgment.from) or animal.records.has(judgment.to)
+  retracted = records.flat_map(record => {
+    record.retractions.map(past => Entry { judgment: past.judgment, retracted_by: past.review })
   })
 
-  judgments.sort_by(judgment => (judgment.review.at, judgment.from[..], judgment.to[..]))
-  judgments
+  // A match may be in two records, and is listed once.
+  standing = Set.of(records.flat_map(record => record.judgments()))
+  all = retracted + standing.map(judgment => Entry { judgment, retracted_by: none })
+  var entries = all.filter(entry => {
+    animal.records.has(entry.judgment.from) or animal.records.has(entry.judgment.to)
+  })
+
+  entries.sort_by(
+    entry => (entry.judgment.review.at, entry.judgment.from[..], entry.judgment.to[..])
+  )
+  entries
 }

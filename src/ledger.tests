@@ -14,5 +14,6 @@ test "judgments are in order of time, and then of the first identifier and the s
   ]
   for (first, second, time) in made { _ = herd.merge(first, second, at_second(time)) }
   listed = about(herd, herd.records.values())
-  expect listed.map(judgment => judgment.from + judgment.to) == ["EA", "BD", "CA", "CB", "AB"]
+  expect listed.map(entry => entry.judgment.from + entry.judgment.to)
+    == ["EA", "BD", "CA", "CB", "AB"]
 }

@@ -7,7 +7,7 @@ import server/scenarios {
   run_command, write_file,
 }
 import ./record { Record }
-import ./samples { Model, Sample, Step }
+import ./samples { Action, Model, Sample, Step }
 
 // Runs a command that has to succeed, and returns what it printed.
 fn output_of(arguments: Str) -> Text {
@@ -328,6 +328,37 @@ test "a confirmation and a mistake are retracted, and the true match is then acc
   })
 }
 
+test "a retracted judgment is listed for both its records, however often they're judged afresh"
+    with scenarios {
+  with_twiga(() => {
+    _ = output_of("retract Twiga G52 --by Uapi --note 'the star is mud'")
+    expect output_of("different Twiga G52 --by Uapi").starts_with("Recorded: ")
+    _ = output_of("retract G52 Twiga --by Tangeni")
+    expect output_of("judgments Twiga") == """
+      Twiga: 2 judgments
+        G52 is the same as Twiga     Ndapewa  2026-12-22  star on the neck
+        retracted                    Uapi     {today()}  the star is mud
+        Twiga is different from G52  Uapi     {today()}
+        retracted                    Tangeni  {today()}
+
+      """
+    expect output_of("judgments G61").starts_with("G52: 5 judgments\n")
+    expect output_of("same Twiga G52 --by Uapi") == "Merged: G52 now forwards to Twiga.\n"
+    expect output_of("judgments G61").starts_with("Twiga: 6 judgments\n")
+  })
+}
+
+test "a retraction is still found once its keeper has left both its records" with scenarios {
+  with_samples(() => {
+    for pair in ["A D", "A B"] { _ = output_of("same {pair} --by Uapi") }
+    for pair in ["A B", "A D"] { _ = output_of("retract {pair} --by Uapi") }
+    expect json.decode_saved<Record>(file_of("D")).retractions.size == 1
+    expect output_of("retract {each("A B", "B A")} --by Uapi").starts_with("Already retracted: ")
+    expect ["A", "B", "D"].map(id => output_of("judgments {id}").count("  retracted  "))
+      == [2, 1, 1]
+  })
+}
+
 test "a confirmed difference keeps two animals apart until it's retracted too" with scenarios {
   with_two_rivals(() => {
     _ = output_of("different D B --by Tangeni")
@@ -388,13 +419,71 @@ fn histories_of(model: Model) -> Text {
     .join("\n")
 }
 
-test "the commands agree with the model" (steps: List<Step>) with scenarios {
+// Runs a retraction, and checks what it prints and its exit code against the model.
+fn retract_in_both(edit model: Model, first: Sample, second: Sample) {
+  were_same = model.are_same(first, second)
+  outcome = run_command("retract {first.id} {second.id} --by Uapi")
+  answer = model.retract(first, second)
+  why = output_of("why {first.id} {second.id}")
+  expect outcome.exit_code == if answer == :refused { 1 } else { 0 }
+  expect outcome.stdout == match answer {
+    :refused => "Refused: no judgment compares {first.id} and {second.id}.\n{why}"
+    :already_retracted => "Already retracted: {why}"
+    :retracted => {
+      verb = if were_same { "is the same as" } else { "is different from" }
+      parts = [first, second].map(sample => {
+        size = Sample.all.count(other => model.are_same(sample, other))
+        "{model.current(sample)} ({size.with_noun("sighting")})"
+      })
+
+      is_split = were_same and not model.are_same(first, second)
+      sequel = if is_split { "Split into {parts.join(" and ")}.\n" } else { why }
+      "Retracted: {first.id} {verb} {second.id}.\n{sequel}"
+    }
+  }
+}
+
+// Checks that `judgments` has just the model's rows for this sample's animal, in any order.
+fn expect_judgments(model: Model, sample: Sample) {
+  about = (model.standing + model.retracted).filter(step => {
+    model.are_same(step.first, sample) or model.are_same(step.second, sample)
+  })
+
+  lines = output_of("judgments {sample.id}").lines().map(line => copy line)
+  expect lines[0] == "{model.current(sample)}: {about.size.with_noun("judgment")}"
+  rows = lines[1..].map(line => copy line.trim().cut_text("  ").0)
+  expected = about.map(step => {
+    "{step.first.id} {if step.is_same { "is the same as" } else { "is different from" }} {step.second.id}"
+  })
+
+  expect rows.filter(row => row != "retracted").sorted() == expected.sorted()
+  expect rows.count(row => row == "retracted") == model.retracted.count(step => about.has(step))
+}
+
+test "the commands agree with the model" (
+  steps: List<Step>,
+  actions: List<Action>,
+  first: Sample,
+  second: Sample,
+) with scenarios {
+  set_time_limit(120s)
   with_samples(() => {
     var model = Model {}
-    for step in steps {
-      expect run_command(command_for(step)).exit_code == if model.accepts(step) { 0 } else { 1 }
+    for action in steps.map(step => Action.judge(step)) + actions {
+      match action {
+        :judge(step) => {
+          expect run_command(command_for(step)).exit_code == if model.accepts(step) { 0 } else { 1 }
+        }
+        :retract(choice) => {
+          step = model.chosen(choice) else continue
+          retract_in_both(edit model, step.second, step.first)
+        }
+      }
     }
 
+    retract_in_both(edit model, first, second)
+    for step in copy model.retracted { retract_in_both(edit model, step.first, step.second) }
+    for sample in Sample.all { expect_judgments(model, sample) }
     expect output_of("history") == histories_of(model)
     expect output_of("count") == "{model.head_count().with_noun("giraffe")} in 6 sightings\n"
   })

@@ -5,7 +5,7 @@ import unicode
 import ./chain
 import ./herd { Herd, Merge, Separation }
 import ./ledger
-import ./record { Id, Judgment, Record }
+import ./record { Id, Judgment, Record, Review }
 import ./registry { Addition, Withdrawal }
 
 pub data Report { text: Text, is_refusal: Bool = false }
@@ -78,22 +78,24 @@ fn verb(judgment: Judgment) -> Str {
   if judgment.is_same { "is the same as" } else { "is different from" }
 }
 
-// The empty cell indents the row.
 fn judgment_row(judgment: Judgment) -> List<Text> {
-  review = judgment.review
-  [
-    "",
-    "{judgment.from} {verb(judgment)} {judgment.to}",
-    review.reviewer,
-    "{time.date(review.at)}",
-    review.note,
-  ]
+  review_row("{judgment.from} {verb(judgment)} {judgment.to}", judgment.review)
+}
+
+// The empty cell indents the row.
+fn review_row(what: Str, review: Review) -> List<Text> {
+  ["", what, review.reviewer, "{time.date(review.at)}", review.note]
 }
 
 // Lists the judgments in the records that are about the animal of `id`.
 pub fn judgments(animal: Herd, id: Id, records: [Record]) -> Text {
   listed = ledger.about(animal, records)
-  rows = listed.map(judgment => judgment_row(judgment))
+  var rows = List<List<Text>>()
+  for entry in listed {
+    rows.push(judgment_row(entry.judgment))
+    if entry.retracted_by is some(review) { rows.push(review_row("retracted", review)) }
+  }
+
   "{animal.current[id]}: {listed.size.with_noun("judgment")}\n{unicode.format_table(rows, [])}"
 }
 
