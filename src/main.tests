@@ -606,6 +606,97 @@ test "whatever fails during rival merges, the rivals stay apart and each sightin
   })
 }
 
+// B, C, A and F are matched in a row, and F is different from D. Retracting the middle match takes
+// every kind of move, since both parts have a link to the other and A holds the match of C and B.
+const tangle: List<Step> = [
+  Step { is_same: true, first: :a, second: :c },
+  Step { is_same: true, first: :c, second: :b },
+  Step { is_same: true, first: :f, second: :a },
+  Step { is_same: false, first: :f, second: :d },
+]
+
+fn with_a_tangle(scene: fn()) {
+  with_samples(() => {
+    for step in tangle { _ = output_of(command_for(step)) }
+    scene()
+  })
+}
+
+const tangle_reads: List<Text> = ["history", "judgments B", "judgments F", "why B D"]
+
+test "whatever fails, a retraction is made whole or not at all" with scenarios {
+  set_time_limit(120s)
+  with_a_tangle(() => check_all_or_nothing("retract C A --by Tangeni", reads: tangle_reads))
+}
+
+test "and so is one that splits nothing" with scenarios {
+  set_time_limit(120s)
+  pair = each("C B", "D F")
+  with_a_tangle(() => {
+    _ = output_of("same F B --by Uapi")
+    check_all_or_nothing("retract {pair} --by Tangeni", reads: tangle_reads)
+  })
+}
+
+test "an interrupted retraction doesn't confuse later ones, and a reported one lasts"
+    with scenarios {
+  set_time_limit(120s)
+  with_a_tangle(() => {
+    var model = Model { standing: tangle }
+    interrupted = simulate(() => run_command("retract C A --by Tangeni"))
+    has_split = output_of("history F").starts_with("A:")
+    expect has_split or interrupted.exit_code != 0
+    if has_split { expect model.retract(:c, :a) == :retracted }
+    power_loss()
+
+    expect_judgments(model, :c)
+    for (first, second) in [(Sample.b, Sample.c), (:a, :f), (:a, :c)] {
+      retract_in_both(edit model, first, second)
+      expect output_of("history") == histories_of(model)
+    }
+  })
+}
+
+table TangleRace        | first: Str                 | second: Str {
+  same_retraction       | "retract A C --by Tangeni" | "retract C A --by Ndapewa"
+  two_splits            | "retract A C --by Tangeni" | "retract F A --by Ndapewa"
+  split_and_rival       | "retract A C --by Tangeni" | "same C D --by Ndapewa"
+  merge_and_split       | "same F E --by Ndapewa"    | "retract A C --by Tangeni"
+  confirmation_or_merge | "same F B --by Ndapewa"    | "retract A C --by Tangeni"
+  merge_and_difference  | "same B D --by Ndapewa"    | "retract F D --by Tangeni"
+  history_and_split     | "history F"                | "retract A C --by Tangeni"
+  judgments_and_split   | "judgments D"              | "retract A C --by Tangeni"
+  split_and_judgments   | "retract A C --by Tangeni" | "judgments C"
+}
+
+test "a retraction and another command at once act as if one ran after the other" with scenarios {
+  set_time_limit(120s)
+  race = each(TangleRace.all)
+  with_a_tangle(() => check_concurrent(race.first, race.second, reads: tangle_reads))
+}
+
+test "whatever fails as three reviewers work on one animal, nothing that was reported is lost"
+    with scenarios {
+  set_time_limit(120s)
+  with_a_tangle(() => {
+    commands = ["retract A C --by Tangeni", "retract F A --by Ndapewa", "same C D --by Uapi"]
+    exit_codes = simulate(
+      () => tasks.map_index(commands.size, index => run_command(commands[index]).exit_code)
+    )
+    power_loss()
+
+    is_retracted = output_of("judgments C").contains("Tangeni")
+    expect is_retracted or exit_codes[0] != 0
+    expect is_retracted != output_of("why A C").starts_with("A and C are the same animal.")
+    expect exit_codes[1] != 0 or output_of("history F").starts_with("F: 1 sighting")
+    expect exit_codes[2] != 0 or output_of("history D").starts_with("B:")
+    expect output_of("why F D").starts_with("F and D are different animals.")
+    expect output_of("judgments A").count(" is the same as A") == 1
+    histories = output_of("history")
+    for sample in Sample.all { expect histories.count("  {sample.id}  Hoanib") == 1 }
+  })
+}
+
 test "a stray copy of a record is never counted" with scenarios {
   with_samples(() => {
     saved = read_file("giraffes/records/A.json") else panic("A was added")

@@ -422,7 +422,8 @@ fn Registry.take_turn(self, first: Id, second: Id) -> Turn {
       }
     }
 
-    if herd.records.has(first) and herd.records.has(second) { return Turn { herd, held } }
+    ends = [herd.current.get(first) else continue, herd.current.get(second) else continue]
+    if ids.all(id => ends.has(id)) { return Turn { herd, held } }
   }
 }
 
