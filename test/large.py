@@ -22,11 +22,11 @@ def run(*arguments, exit_code=0):
     return outcome.stdout.splitlines()
 
 
-def write(id, to=None, absorbed=(), rivals=()):
+def write(id, to=None, absorbed=(), rivals=(), matched=None):
     record = {"id": id, "sighting": {"date": "2027-01-05", "place": "Hoanib"}, "absorbed": absorbed}
     record["differences"] = {rival: REVIEW for rival in rivals}
     if to:
-        record["link"] = {"to": to, "first": id, "second": to, "review": REVIEW}
+        record["link"] = {"to": to, "first": id, "second": matched or to, "review": REVIEW}
     with open(f"giraffes/records/{id}.json", "w") as file:
         json.dump(record, file)
 
@@ -58,3 +58,25 @@ assert sum("2027-01-" in line for line in run("history")) == 50_001
 # A merge follows the links from each rival. Doing that afresh for each would take 50 million reads.
 write("R", rivals=chain)
 assert run("same", "R", "L0", "--by", "Uapi") == ["Merged: R now forwards to L0."]
+
+# The chain's 9,999 matches, N's, and its differences from the star and from R.
+assert run("judgments", "N")[0] == f"{chain[0]}: 20,001 judgments"
+assert run("same", chain[0], chain[-1], "--by", "Uapi")[0].startswith("Already known: ")
+assert len(run("retract", chain[5000], chain[4999], "--by", "Uapi")) == 1 + 1 + (SIZE - 1)
+assert run("retract", chain[0], chain[-1], "--by", "Uapi")[1:] == [
+    f"Split into {chain[0]} (5,000 sightings) and {chain[5000]} (5,001 sightings)."
+]
+assert run("retract", star[1], star[0], "--by", "Uapi")[1:] == [
+    f"Split into {star[1]} (1 sighting) and {star[0]} (9,999 sightings)."
+]
+assert run("count") == ["30,004 giraffes in 50,002 sightings"]
+
+# The most files that a retraction can save: every record has to forward to a new current one.
+# Each save waits for the disk, so this animal is smaller, unless MOVED says otherwise.
+moved = [f"M{number:05}" for number in range(int(os.environ.get("MOVED", 500)))]
+write("M", absorbed=moved)
+for id in moved:
+    write(id, to="M", matched="M" if id == moved[0] else moved[0])
+assert run("retract", "M", moved[0], "--by", "Uapi")[1:] == [
+    f"Split into M (1 sighting) and {moved[0]} ({len(moved):,} sightings)."
+]

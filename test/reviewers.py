@@ -3,6 +3,7 @@
 import fcntl
 import os
 import random
+import re
 import subprocess
 import time
 from concurrent.futures import ThreadPoolExecutor
@@ -61,6 +62,25 @@ def a_held_lock_stops_only_its_own_animal():
     assert finish(waiting) == "Merged: B now forwards to A.\n"
 
 
+def a_retraction_stops_only_its_own_animal_and_each_part_then_has_a_lock():
+    make_registry("split", "ABCD")
+    run("split", "same", "A", "B", "--by", "Uapi")
+    run("split", "same", "C", "D", "--by", "Uapi")
+    with open("split/locks/A") as lock:
+        fcntl.flock(lock, fcntl.LOCK_EX)
+        run("split", "--wait", "100ms", "retract", "A", "B", "--by", "Uapi", exit_code=4)
+        waiting = start("split", "retract", "B", "A", "--by", "Uapi")
+        wait_until_locked("split/records")
+        run("split", "retract", "C", "D", "--by", "Ndapewa")
+        run("split", "judgments", "D")
+        assert waiting.poll() is None
+    assert finish(waiting).endswith("Split into B (1 sighting) and A (1 sighting).\n")
+
+    with open("split/locks/A") as lock:
+        fcntl.flock(lock, fcntl.LOCK_EX)
+        run("split", "same", "B", "C", "--by", "Uapi")
+
+
 def a_head_count_waits_for_merges_and_new_ones_wait_for_it():
     make_registry("counted", "AB")
     merge_under_way = os.open("counted/records", os.O_RDONLY)
@@ -82,6 +102,18 @@ def animals_in(registry, ids):
     return dict(shown)
 
 
+def run_or_kill(chance, registry, *arguments):
+    """Returns the exit code, which is -9 if the command was killed midway, and the output."""
+    process = start(registry, *arguments)
+    is_killed = chance.random() < 0.3
+    if is_killed:
+        time.sleep(chance.uniform(0, 0.02))
+        process.kill()
+    output, errors = process.communicate(timeout=120)
+    assert process.returncode in ((0, 1, -9) if is_killed else (0, 1)), errors
+    return process.returncode, output
+
+
 def a_crowd_with_kills_breaks_no_rule(seed):
     registry = f"crowd{seed}"
     ids = [f"G{number}" for number in range(40)]
@@ -93,14 +125,8 @@ def a_crowd_with_kills_breaks_no_rule(seed):
             animals_in(registry, ids)
         verdict = "different" if chance.random() < 0.3 else "same"
         pair = chance.sample(ids, 2)
-        process = start(registry, verdict, *pair, "--by", "Uapi")
-        is_killed = chance.random() < 0.3
-        if is_killed:
-            time.sleep(chance.uniform(0, 0.02))
-            process.kill()
-        _, errors = process.communicate(timeout=120)
-        assert process.returncode in ((0, 1, -9) if is_killed else (0, 1)), errors
-        return verdict, pair, process.returncode
+        exit_code, _ = run_or_kill(chance, registry, verdict, *pair, "--by", "Uapi")
+        return verdict, pair, exit_code
 
     with ThreadPoolExecutor(8) as reviewers:
         outcomes = list(reviewers.map(review, range(150)))
@@ -115,7 +141,56 @@ def a_crowd_with_kills_breaks_no_rule(seed):
     assert run(registry, "count").startswith(f"{len(set(current.values()))} giraffe")
 
 
+def judgments_in(registry, ids):
+    """Returns the reviewers of all the rows, and the standing judgments."""
+    reviewers, standing = set(), set()
+    for id in ids:
+        rows = [re.split("  +", row.strip()) for row in run(registry, "judgments", id).splitlines()[1:]]
+        assert len({row[1] for row in rows}) == len(rows), rows
+        reviewers |= {row[1] for row in rows}
+        for row, below in zip(rows, rows[1:] + [[""]]):
+            if "retracted" not in (row[0], below[0]):
+                words = row[0].split()
+                standing.add((words[0], words[-1], "same" in words))
+    return reviewers, standing
+
+
+def a_crowd_that_retracts_leaves_what_the_standing_judgments_give(seed):
+    registry = f"retracting{seed}"
+    ids = [f"G{number}" for number in range(7)]
+    make_registry(registry, ids)
+
+    # Each command has its own reviewer, so that its row can be found.
+    def review(number):
+        chance = random.Random(f"{seed} {number}")
+        if number % 25 == 0:
+            animals_in(registry, ids)
+        verb = chance.choice(["same"] * 2 + ["different"] + ["retract"] * 6)
+        return run_or_kill(chance, registry, verb, *chance.sample(ids, 2), "--by", f"R{number}")
+
+    with ThreadPoolExecutor(8) as reviewers:
+        outcomes = list(reviewers.map(review, range(300)))
+
+    saved, standing = judgments_in(registry, ids)
+    for number, (exit_code, output) in enumerate(outcomes):
+        if output.startswith(("Merged", "Recorded", "Retracted")):
+            assert f"R{number}" in saved, (seed, number)
+        if output.startswith(("Refused", "Already retracted")):
+            assert f"R{number}" not in saved, (seed, number)
+
+    current = {id: id for id in ids}
+    for first, second, is_same in standing:
+        if is_same:
+            kept, retired = sorted([current[first], current[second]])
+            current = {id: kept if end == retired else end for id, end in current.items()}
+    assert animals_in(registry, ids) == current, seed
+    assert all((current[first] == current[second]) == is_same for first, second, is_same in standing)
+    assert len({frozenset(judgment[:2]) for judgment in standing}) == len(standing), seed
+
+
 a_held_lock_stops_only_its_own_animal()
+a_retraction_stops_only_its_own_animal_and_each_part_then_has_a_lock()
 a_head_count_waits_for_merges_and_new_ones_wait_for_it()
 for seed in range(4):
     a_crowd_with_kills_breaks_no_rule(seed)
+    a_crowd_that_retracts_leaves_what_the_standing_judgments_give(seed)
