@@ -322,6 +322,11 @@ pub fn Herd.separate(edit self, first: Id, second: Id, review: Review) -> Separa
     :undecided => :separated
   }
 
+  prove if @records[first].differences.get(second) is some(earlier) {
+    @stands(Judgment { from: first, to: second, is_same: false, review: earlier })
+  }
+
+  prove not @records[first].differences.has(second)
   @records[second].opposed_by.add(first)
   @records[first].differences[second] = review
   outcome

@@ -20,13 +20,40 @@ pub fn about(animal: Herd, records: [Record]) -> List<Entry> {
         and any record in records { is_in(record, entry) })
   }
 
-  retracted = records.flat_map(record => {
-    record.retractions.map(past => Entry { judgment: past.judgment, retracted_by: past.review })
-  })
-
   // A match may be in two records, and is listed once.
-  standing = Set.of(records.flat_map(record => record.judgments()))
-  all = retracted + standing.map(judgment => Entry { judgment, retracted_by: none })
+  claim every entry in result {
+    entry.retracted_by is not none or result.count(other => other == entry) == 1
+  }
+
+  standing = Set.of(records.flat_map(record => record.judgments())).keys()
+  retractions = records.flat_map(record => record.retractions)
+  prove every judgment: Judgment {
+    standing.has(judgment) == any record in records { record.holds(judgment) }
+  }
+
+  prove every past: Retraction {
+    retractions.has(past) == any record in records { record.retractions.has(past) }
+  }
+
+  all = retractions.map(past => Entry { judgment: past.judgment, retracted_by: past.review })
+    + standing.map(judgment => Entry { judgment, retracted_by: none })
+  prove every entry: Entry {
+    all.has(entry)
+      == if entry.retracted_by is some(review) {
+        retractions.has(Retraction { judgment: entry.judgment, review })
+      } else {
+        standing.has(entry.judgment)
+      }
+  }
+
+  prove every entry: Entry {
+    all.has(entry) == any record in records { is_in(record, entry) }
+  }
+
+  prove every entry: Entry {
+    entry.retracted_by is not none or all.count(other => other == entry) <= 1
+  }
+
   var entries = all.filter(entry => {
     animal.records.has(entry.judgment.from) or animal.records.has(entry.judgment.to)
   })

@@ -17,10 +17,15 @@ claim before Registry.save(_, held, record) {
     or registry.is_retraction_under(held, record)
 }
 
+// Whatever else a save changes, the record keeps its sighting and the retractions that it had.
+claim before Registry.save(_, held, record) {
+  registry.is_new_under(held, record) or registry.follows_what_was_read(record)
+}
+
 // No command overwrites its own change with what it read before. Only a retraction saves a record
 // twice, and it saves each as its latest step left it.
-claim before Registry.save(_, _, record) {
-  Registry.retract called
+claim before Registry.save(_, held, record) {
+  registry.is_retraction_under(held, record)
     or every Registry.save(_, _, earlier) returned _ { earlier.id != record.id }
 }
 

@@ -47,6 +47,11 @@ pub spec fn Herd.means_same(self, was: Herd) -> Bool {
     }
 }
 
+pub proof fn means_same_chains(first: Herd, second: Herd, third: Herd) {
+  require second.means_same(first), third.means_same(second)
+  claim third.means_same(first)
+}
+
 // Only this record differs, so one rename takes the files from the one herd to the other.
 pub spec fn Herd.differs_only_in(self, was: Herd, changed: Id) -> Bool {
   every id: Id {
@@ -59,8 +64,34 @@ pub fn Herd.rearrange(edit self, move: Move) {
   claim @means_same(old self)
   claim @differs_only_in(old self, move.id)
 
-  edit record = @records[move.id]
-  match move.change {
+  spec was = self
+  apply(edit @records[move.id], move.change)
+  prove every judgment: Judgment {
+    if was.stands(judgment) { @stands(judgment) }
+  }
+
+  prove every judgment: Judgment {
+    if @stands(judgment) { was.stands(judgment) }
+  }
+}
+
+fn apply(edit record: Record, change: Change) {
+  claim record.follows(old record) and record.retractions == (old record).retractions
+  claim record.id == (old record).id and record.sighting == (old record).sighting
+  claim identical(record.differences, (old record).differences)
+  claim every id in (old record).absorbed { record.absorbed.has(id) }
+  claim record.link == if change is :relink(to) { Link { to } } else { (old record).link }
+  claim every made: Match {
+    record.matches.has(made) == match change {
+      :add_matches(matches) => (old record).matches.has(made)
+        or any held in matches { held.made == made }
+      :drop_matches(matches) => (old record).matches.has(made)
+        and not any held in matches { held.made == made }
+      else => (old record).matches.has(made)
+    }
+  }
+
+  match change {
     :absorb(ids) => record.absorbed.extend(ids)
     :relink(to) => record.link = Link { to }
     :add_matches(matches) => record.matches.extend(matches.map(held => held.made))

@@ -186,9 +186,9 @@ pub fn Record.named(self) -> List<Id> {
 
   var ids = @absorbed.keys() + @differences.keys() + @opposed_by.keys() + @retracted_in.keys()
   if @link is some(link) { ids.push(link.to) }
-  for made in @matches { ids.append([made.first, made.second]) }
-  for past in @retractions { ids.append([past.judgment.from, past.judgment.to]) }
-  ids
+  matches = @matches.keys()
+  ids.append(matches.map(made => made.first) + matches.map(made => made.second))
+  ids + @retractions.map(past => past.judgment.from) + @retractions.map(past => past.judgment.to)
 }
 
 expect Id.of("DSC_0412.b-2") is not none

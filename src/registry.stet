@@ -5,7 +5,7 @@
 import io
 import json
 import ./chain
-import ./herd { Damage, Herd, Merge, Separation, has_id, search_finds }
+import ./herd { Damage, Herd, Merge, Separation, has_id, means_same_chains, search_finds }
 import ./locks { Locks }
 import ./plan
 import ./record { Id, Judgment, Match, Record, Retraction, Review, Sighting }
@@ -62,6 +62,12 @@ pub spec fn is_retraction_under(held: Locks, record: Record) -> Bool {
   }
 }
 
+pub spec fn follows_what_was_read(record: Record) -> Bool {
+  any Registry.read_animals returned some(herd) {
+    herd.records.get(record.id) is some(was) and record.follows(was)
+  }
+}
+
 // When their animals were read under these locks, this judgment of the two records would have been
 // neither a contradiction nor a repeat.
 spec fn is_new_judgment_under(held: Locks, first: Id, second: Id, is_same: Bool) -> Bool {
@@ -115,11 +121,15 @@ pub fn Registry.merge(self, first: Id, second: Id, review: Review) -> (Merge, He
         and herd.records.has(second)
         and (result.0 is :refused) == herd.stand_apart(first, second)
         and (result.0 is :confirmed | :repeated) == herd.are_one(first, second)
+        and if result.0 is :repeated { first == second or herd.are_compared(first, second) }
     }
   }
 
-  // A saved record keeps its sighting and its earlier judgments.
+  // A saved record keeps its sighting and its earlier judgments, and is only saved once.
   claim before Registry.save(_, held, record) { is_update_under(held, record) }
+  claim before Registry.save(_, _, record) {
+    every Registry.save(_, _, earlier) returned _ { earlier.id != record.id }
+  }
 
   // A judgment that's refused or repeated saves nothing, even if the command then fails.
   claim if succeeds and result.0 is :refused | :repeated { Registry.save never called }
@@ -189,11 +199,15 @@ pub fn Registry.separate(self, first: Id, second: Id, review: Review) -> (Separa
         and herd.records.has(second)
         and (result.0 is :refused) == herd.are_one(first, second)
         and (result.0 is :confirmed | :repeated) == herd.stand_apart(first, second)
+        and if result.0 is :repeated { herd.are_compared(first, second) }
     }
   }
 
-  // A saved record keeps its sighting and its earlier judgments.
+  // A saved record keeps its sighting and its earlier judgments, and is only saved once.
   claim before Registry.save(_, held, record) { is_update_under(held, record) }
+  claim before Registry.save(_, _, record) {
+    every Registry.save(_, _, earlier) returned _ { earlier.id != record.id }
+  }
 
   // A judgment that's refused or repeated saves nothing, even if the command then fails.
   claim if succeeds and result.0 is :refused | :repeated { Registry.save never called }
@@ -266,6 +280,8 @@ pub fn Registry.retract(self, first: Id, second: Id, review: Review) -> (Withdra
     }
   }
 
+  claim before Registry.save(_, _, record) { follows_what_was_read(record) }
+
   // The files follow the herd one change at a time, and the retraction itself comes last.
   claim before Registry.save(_, held, record) { is_retraction_under(held, record) }
   claim before Registry.save(_, _, record) {
@@ -292,13 +308,22 @@ pub fn Registry.retract(self, first: Id, second: Id, review: Review) -> (Withdra
   }
 
   steps = plan.to_retract(turn.herd, judgment)
+  spec was = turn.herd
   for move in steps.moves {
+    invariant turn.herd.means_same(was)
+
+    spec before = turn.herd
     turn.herd.rearrange(move)
+    proof means_same_chains(was, before, turn.herd)
     @save(turn.held, turn.herd.records[move.id])
   }
 
   herd = turn.herd.after(Retraction { judgment, review }, steps.keeper, steps.is_split)
   chain.check_links_are_explained(herd)
+
+  prove was.records.has(steps.keeper)
+    and turn.herd.records[steps.keeper].follows(was.records[steps.keeper])
+  prove herd.records[steps.keeper].follows(was.records[steps.keeper])
 
   // The retraction happens when this file is renamed into place. It has to come last, since in a
   // split the keeper is then a current record, whose lock we don't hold.
