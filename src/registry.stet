@@ -313,6 +313,8 @@ pub fn Registry.retract(self, first: Id, second: Id, review: Review) -> (Withdra
     invariant turn.herd.means_same(was)
 
     spec before = turn.herd
+
+    // allow(slow-guard): the check only reads what the move names, and the plan isn't proved.
     turn.herd.rearrange(move)
     proof means_same_chains(was, before, turn.herd)
     @save(turn.held, turn.herd.records[move.id])

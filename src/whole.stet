@@ -50,6 +50,7 @@ pub proof fn search_finds(whole: Herd, ends: [Id], found: [Record], id: Id) {
   decreases rank(whole.records.entry_list(), whole.records[id])
 
   if whole.records[id].link is some(link) {
+    // A link leads to an earlier record, which is why this ends.
     rank_falls(whole.records.entry_list(), whole.records[link.to], whole.records[id])
     search_finds(whole, ends, found, link.to)
   }

@@ -145,7 +145,8 @@ def judgments_in(registry, ids):
     """Returns the reviewers of all the rows, and the standing judgments."""
     reviewers, standing = set(), set()
     for id in ids:
-        rows = [re.split("  +", row.strip()) for row in run(registry, "judgments", id).splitlines()[1:]]
+        lines = run(registry, "judgments", id).splitlines()
+        rows = [re.split("  +", line.strip()) for line in lines[1:]]
         assert len({row[1] for row in rows}) == len(rows), rows
         reviewers |= {row[1] for row in rows}
         for row, below in zip(rows, rows[1:] + [[""]]):
@@ -184,7 +185,8 @@ def a_crowd_that_retracts_leaves_what_the_standing_judgments_give(seed):
             kept, retired = sorted([current[first], current[second]])
             current = {id: kept if end == retired else end for id, end in current.items()}
     assert animals_in(registry, ids) == current, seed
-    assert all((current[first] == current[second]) == is_same for first, second, is_same in standing)
+    for first, second, is_same in standing:
+        assert (current[first] == current[second]) == is_same, (seed, first, second)
     assert len({frozenset(judgment[:2]) for judgment in standing}) == len(standing), seed
 
 
