@@ -33,7 +33,8 @@
 - `judgments` lists each judgment that names a record of the animal once, retracted or not. They're
   in order of the time they were made, and then of the first identifier and the second.
 - A record is the same animal as itself, so declaring it different from itself is refused.
-- Records that nobody has merged count as separate animals, so the head count falls as review goes on.
+- Records that nobody has merged count as separate animals, so the head count falls as review goes
+  on.
 - If several chains would explain a refusal, a shortest one is shown. Which one depends only on the
   standing judgments.
 - A refusal and its chain go to standard output. Judgments and retractions are dated in UTC.

@@ -2,7 +2,8 @@
 
 `giraffe` counts giraffes from sightings. Each sighting opens a record, and reviewers declare that
 two records are the same animal or different ones. Any number of them can work at once. A judgment
-that contradicts earlier ones is refused, with the chain of judgments that rules it out.
+that contradicts standing ones is refused, with the chain of judgments that rules it out. A wrong
+one can be retracted.
 
 ## Using it
 Build it with `stet release -o out/giraffe`, and put out/ on your PATH. It runs on Linux.
@@ -34,6 +35,24 @@ Build it with `stet release -o out/giraffe`, and put out/ on your PATH. It runs 
 retired identifier works wherever a current one does. After a crash or a failure, run the command
 again: nothing is done twice, and there's nothing to repair.
 
+To find a mistake, list the judgments about an animal. Then retract it, by the two identifiers that
+it compared, in either order. Everything is then as if it had never been made, except that it's
+still listed.
+
+    $ giraffe retract Twiga G52 --by Uapi --note "the star is mud"
+    Retracted: Twiga is the same as G52.
+    Split into Twiga (1 sighting) and G52 (1 sighting).
+    $ giraffe judgments Twiga
+    Twiga: 2 judgments
+      Twiga is different from G17  Uapi     2027-01-07  in one photo
+      G52 is the same as Twiga     Ndapewa  2027-01-07  star on the neck
+      retracted                    Uapi     2027-01-07  the star is mud
+
+A judgment that already follows from others is a confirmation. It prints `Already known`, but it's
+saved like any other, and still stands if those are retracted. Confirmations that were made before
+`retract` was added weren't kept, so make them again if they should count. The other judgments in an
+older registry can be listed and retracted.
+
 The registry is the folder `giraffes`, or the one given by `--registry`. Everyone who uses it needs
 to write its files, so reviewers with their own accounts need a shared group and a umask of 002.
 Make the folder before `init`, as in `install -d -g GROUP -m 2775 giraffes`, so that new files get
@@ -44,7 +63,7 @@ Have everyone use the same release, since an earlier one may report a later one'
 
 | Exit code | Meaning |
 |-|-|
-| 0 | Done, or already known |
+| 0 | Done, already known or already retracted |
 | 1 | Refused |
 | 2 | A mistake in the command, or an unknown record or registry |
 | 3 | The disk or the output failed, or the registry is damaged |
@@ -53,72 +72,98 @@ Have everyone use the same release, since an earlier one may report a later one'
 ## Restoring files
 Restore the whole folder if you can, while nobody is working. If you put back single files, run
 `count` before anything else. Other commands read only some records, so until `count` passes, they
-may leave out a sighting or accept a judgment that they should refuse.
+may leave out a sighting or accept a judgment that they should refuse. An old file can also bring
+back a judgment that has been retracted since, or lose one that a retraction moved into it.
 
 | If `count` says that a record | Then |
 |-|-|
 | is missing | Put its file back. Adding it again wouldn't bring back its judgments |
 | was merged by a judgment about another animal | Make the judgment that the old file lost again, or do as below |
-| forwards to one that doesn't list it, or isn't joined to it | Cut the `link` field out of its file, and make the judgment that the field shows again |
+| forwards to one that doesn't list it, or isn't joined to it | Cut the `link` and `matches` fields out of its file. Once `count` passes, make the judgments that they showed again |
 
 ## How it works
 Each record is a JSON file. A merge follows the links from both identifiers, and takes an `flock` on
-both current records, in order of identifier. If either has just been merged elsewhere, it lets go
+both current records, in order of identifier. If either has just been merged or split, it lets go
 and starts again. It then reads both animals whole, and looks for a difference between them. If
-there's none, it lists the retired record in the kept one, and then saves the forwarding link. That
-last rename is the merge, and no sighting ever moves. A difference is saved in the same way: the
-second record lists the first, and then the first is saved with the judgment.
+there's none, it lists the retired record in the kept one, and then saves the forwarding link and
+the judgment. That last rename is the merge, and no sighting ever moves. A difference is saved in
+the same way: the second record lists the first, and then the first is saved with the judgment.
+
+A retraction takes the same locks. It first moves links and judgments between the animal's files, in
+ways that change no answer, until one record holds both the judgment and the only link between the
+two parts. It then saves that record with the retraction in their place. That last rename is the
+retraction, so a crash before it leaves nothing to undo. At worst it saves every record that leaves,
+which took 3 seconds for 10,000.
 
 Commands about other animals go on meanwhile. Only `count` and a full `history` hold up everyone,
 while they wait for the commands under way and read the registry. That takes about half a second
-for 50,000 sightings.
+for 50,000 sightings. `judgments` locks just its own animal, but reads every file too, since the
+first release listed a difference in only one of its records. So it fails if any can't be read.
 
 ## What's proved and what's tested
 **Proved of a judgment:**
 - It never puts two records that were declared different into one animal.
 - Afterward, every identifier still leads to exactly one current record, with no loops.
 - A merge joins just the two animals, and no judgment adds, loses or changes a sighting.
-- It's refused exactly when it contradicts the earlier ones. Its two animals give the same answer
+- It's refused exactly when it contradicts the standing ones. Its two animals give the same answer
   as the whole registry would.
+
+**Proved of a retraction:**
+- It retracts a judgment exactly when the two identifiers have a standing one. Afterward that
+  judgment no longer stands, and every other one in those animals still does.
+- Each save but the last leaves the animals and their standing judgments as they were. The last
+  changes one record, which then has the retraction.
+- Afterward, their identifiers each lead to one current record, with no loops, and no animal has a
+  difference within it.
 
 **Proved of reading and saving:**
 - Having locked an animal, a command reads all of its records, unchanged, and takes in no others.
   This assumes an undamaged registry, and that nobody else changes an animal while it's locked.
 - A command locks records in order of identifier. It holds those locks from the read that a save is
   based on until its last save.
-- A saved record keeps its sighting and its earlier judgments, whichever command saves it. A file
-  that can't be read is never taken for a missing one.
-- A judgment that's refused or already known saves nothing.
-- A link or a difference is only saved once the other record has been saved with it listed, and only
-  then counts as recorded. Each save asks for a durable write.
+- A saved record keeps its sighting and its retractions, whichever command saves it. Outside a
+  retraction, it keeps its link and its standing judgments too. A file that can't be read is never
+  taken for a missing one.
+- A judgment that's refused, repeats its pair's standing one or names one record twice saves
+  nothing. Any other is saved before it's reported. A `retract` that finds no standing judgment
+  saves nothing.
+- A merge's link or a difference is only saved once the other record has been saved with it listed,
+  and only then counts as recorded. Each save asks for a durable write.
 
 **Proved of the answers:**
 - `count` and a full `history` read every record that's in the folder's listing, and give no answer
   if one of those names a record whose file is gone.
 - The head count has one giraffe for each current record.
 - The histories have each animal once, and each sighting once, under its own animal, earliest first.
-- A chain runs unbroken between the two records, by judgments that were saved. It has one difference
+- A chain runs unbroken between the two records, by standing judgments. It has one difference
   if they're different animals and none if they're the same, and no such chain is shorter.
+- `judgments` takes just the judgments that name the animal from the files that it reads, retracted
+  or not, and a standing one only once. Finding those files, and the order, are only tested.
 
 **Checked as it runs:** A command that finds damage reports it, and changes nothing.
-- Whenever an animal is read: that its links are sound, that the saved judgments join just its
+- Whenever an animal is read: that its links are sound, that the standing judgments join just its
   records, and that it has no difference within it.
+- Before a retraction's last save: the same, of the animals that it would leave. So that an animal
+  splits just where it should is checked on every call. Each earlier move is checked too.
 - Before a merge: that no record which was declared different from either animal forwards to one of
   them unlisted. So an old copy of one file, put back by hand, can't hide a difference that's in
   another. Old copies of several files can, and so can one if the difference was saved by a release
   that didn't yet list it in its second record.
 - `count` checks the links, merges and differences of the whole registry. It can't notice a lost
-  judgment or file that no other file depends on (see NOTES.md).
+  judgment or file that no other file depends on.
 
 **Only tested:**
 - That the locks really keep others out and never deadlock, and that `count` and a full `history`
   hold theirs. Pairs of commands are interleaved at each file operation, three race in simulation,
   and eight real processes race while some are killed.
-- That no sighting or recorded judgment is lost or doubled by a crash, even one in `init`.
+- That no sighting, judgment or retraction is lost or doubled by a crash, even one in `init`.
   A kill, a power cut and a failing disk are simulated at each file operation.
-- That the check before a merge finds what it should, and that a `count` which passes agrees with the
-  judgments that are left, with drawn judgments and any one file put back.
-- That a record reads back from its JSON, that a command ends, and that it reports no damage in a
-  sound registry. The proofs about answers cover just the commands that give one.
+- That the check before a merge finds what it should, and that a `count` which passes agrees with
+  the judgments that are left, with drawn judgments and any one file put back.
+- That a retraction's moves always pass their checks, and that `retract` tells a pair whose judgment
+  was retracted from one that never had one.
+- That a record reads back from its JSON, even an earlier release's, that a command ends, and that
+  it reports no damage in a sound registry. The proofs about answers cover just the commands that
+  give one.
 - Reading the command line, choosing which animals to lock, and printing the answers. Exit codes,
-  counts and histories are compared with a plain model.
+  counts, histories, splits and lists of judgments are compared with a plain model.
