@@ -1,8 +1,7 @@
 # Notes
 
 ## Open questions
-- **Can a sighting be corrected?** Neither SPEC.md nor the tickets say. Here it can't: only a
-  judgment can be taken back.
+None.
 
 ## Rules that must always hold
 1. Two animals with a standing difference never end up in one record, however indirect or
@@ -15,14 +14,23 @@
 7. The animals, counts, histories, chains and refusals are just what the standing judgments give, as
    if the retracted ones had never been made.
 8. A retraction happens whole or not at all, even amid other commands, a kill or a power cut, and
-   leaves nothing to repair.
+   leaves nothing to repair. So does a correction.
+9. After a correction, every answer is the one that typing the sighting correctly in the first place
+   would have given.
+10. A correction changes no other sighting, and no judgment or retraction.
 
 ## Other rules
-- Each sighting opens one record. An animal's current record is the one with its earliest sighting,
-  after a merge or a split. Of two on the same day, it's the identifier that sorts first.
+- Each sighting opens one record. Every answer names an animal by its earliest sighting, after a
+  merge, a split or a correction. Of two on the same day, it's the identifier that sorts first.
+- An animal's links end at its current record, which has its lock. That's the earliest by the dates
+  as they were first added, so after a correction it may not be the one that names the animal.
 - An identifier is case-sensitive, and has 1 to 200 ASCII letters, digits, dots, dashes or
   underscores, led by a letter or a digit, since it names a file.
-- Adding a sighting again with the same details changes nothing. With other details, it's refused.
+- Adding a sighting again with the details that it has now changes nothing. With other details, it's
+  refused, even if it had those before a correction.
+- `correct` changes just the details that are given, of the sighting that was added as that
+  identifier, merged or not. If it has them already, nothing changes. Giving none is a mistake.
+- Nobody signs a correction, and no answer shows the old details afterward.
 - A judgment that already follows from others shows the chain from before it, and is saved like any
   other. It isn't saved if that very pair has a standing judgment, or is one record named twice.
 - A refused judgment is never saved, so a retraction doesn't revive it.
