@@ -39,7 +39,24 @@ proof fn counts_current_records(herd: Herd, names: [Id]) {
   pigeonhole(names, name => name, keys)
 }
 
-// Returns each animal's records, earliest first, so its current record leads. The animals are in
+// The identifier that answers give to a record's animal, which is that of its earliest sighting.
+pub fn Herd.name_of(self, id: Id) -> Id {
+  require @records.has(id)
+  claim @records.has(result) and @are_one(result, id)
+  claim every other, record in @records {
+    not (@are_one(other, id) and record.is_seen_before(@records[result]))
+  }
+
+  end = @current[id]
+  var name = copy id
+  for other, record in @records {
+    if @current[other] == end and record.is_seen_before(@records[name]) { name = other }
+  }
+
+  name
+}
+
+// Returns each animal's records, earliest first, so the one that names it leads. The animals are in
 // the order of those.
 pub fn Herd.animals(self) -> List<List<Record>> {
   // Each sighting is there once, under its own animal, and each animal is there once.
@@ -67,7 +84,7 @@ pub spec fn Herd.is_history(self, animal: [Record]) -> Bool {
 
 spec fn is_in_order(records: [Record]) -> Bool {
   every j in 0..records.size {
-    every i in 0..j { records[i].precedes(records[j]) }
+    every i in 0..j { records[i].is_seen_before(records[j]) }
   }
 }
 

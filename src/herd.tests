@@ -17,6 +17,14 @@ test "an identifier leads through several links, in whatever order the records w
   expect herd.head_count() == 2
 }
 
+test "an animal is named by its earliest sighting, or of two on one day by the first identifier" {
+  var herd = sample_herd()
+  _ = herd.merge("F", "C", review())
+  expect herd.name_of(each("C", "F")) == "C"
+  _ = herd.merge("C", "A", review())
+  expect herd.name_of("F") == "A" and herd.name_of("D") == "D"
+}
+
 test "a record that's listed but has no link is still its own animal" {
   expect Herd.of([listing(seen("A", 1), "B"), seen("B", 2)]).head_count() == 2
 }
@@ -67,7 +75,11 @@ test "judgments agree with the model, and their records read back" (steps: List<
     expect is_accepted == model.accepts(step)
     expect herd.head_count() == model.head_count()
     expect standing_in(herd) == Set.of(model.standing.map(made => made.spelled()))
-    for sample in Sample.all { expect herd.current[sample.id] == model.current(sample) }
+    for sample in Sample.all {
+      expect herd.current[sample.id] == model.current(sample)
+      expect herd.name_of(sample.id) == model.current(sample)
+    }
+
     expect Herd.of(herd.records.values()) == herd
   }
 }

@@ -102,8 +102,19 @@ fn is_id(text: Str) -> Bool {
     and text.bytes.all(byte => byte.is_letter() or byte.is_digit() or byte is '.' | '-' | '_')
 }
 
-// Records are ordered by the date of their sighting, and then by identifier. A link always leads to
-// an earlier record, which is why links can't loop.
+// Answers order records by the date of their sighting, and then by identifier.
+pub fn Record.is_seen_before(self, other: Record) -> Bool {
+  claim if @sighting.date < other.sighting.date { result }
+  claim if other.sighting.date < @sighting.date { not result }
+
+  if @sighting.date == other.sighting.date {
+    @id < other.id
+  } else {
+    @sighting.date < other.sighting.date
+  }
+}
+
+// A link always leads to a record that precedes it, which is why links can't loop.
 pub fn Record.precedes(self, other: Record) -> Bool {
   claim if @sighting.date < other.sighting.date { result }
   claim if other.sighting.date < @sighting.date { not result }

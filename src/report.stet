@@ -25,7 +25,12 @@ pub fn addition(id: Id, outcome: Addition) -> Report {
 
 pub fn merge(herd: Herd, first: Id, second: Id, outcome: Merge) -> Report {
   match outcome {
-    :merged(kept, retired) => Report { text: "Merged: {retired} now forwards to {kept}.\n" }
+    :merged(..) => {
+      // The herd is from before the merge, so each animal still has a name of its own.
+      var kept = herd.name_of(first), retired = herd.name_of(second)
+      if herd.records[retired].is_seen_before(herd.records[kept]) { swap(edit kept, edit retired) }
+      Report { text: "Merged: {retired} now forwards to {kept}.\n" }
+    }
     :confirmed | :repeated => Report { text: "Already known: {relation(herd, first, second)}" }
     :refused => refusal(relation(herd, first, second))
   }
@@ -58,7 +63,7 @@ pub fn withdrawal(herd: Herd, first: Id, second: Id, outcome: Withdrawal) -> Rep
 
 fn animal_of(herd: Herd, id: Id) -> Text {
   current = herd.current[id]
-  "{current} ({herd.current.count((_, end) => end == current).with_noun("sighting")})"
+  "{herd.name_of(id)} ({herd.current.count((_, end) => end == current).with_noun("sighting")})"
 }
 
 // Says what's known about two records, followed by the judgments that show it.
@@ -96,7 +101,7 @@ pub fn judgments(animal: Herd, id: Id, records: [Record]) -> Text {
     if entry.retracted_by is some(review) { rows.push(review_row("retracted", review)) }
   }
 
-  "{animal.current[id]}: {listed.size.with_noun("judgment")}\n{unicode.format_table(rows, [])}"
+  "{animal.name_of(id)}: {listed.size.with_noun("judgment")}\n{unicode.format_table(rows, [])}"
 }
 
 pub fn head_count(herd: Herd) -> Report {
@@ -112,13 +117,11 @@ pub fn head_count(herd: Herd) -> Report {
 }
 
 // Lists the sightings of every animal in the herd.
-pub fn histories(herd: Herd) -> Text {
-  herd.animals().map(records => history(herd, records)).join("\n")
-}
+pub fn histories(herd: Herd) -> Text { herd.animals().map(records => history(records)).join("\n") }
 
-fn history(herd: Herd, records: [Record]) -> Text {
+fn history(records: [Record]) -> Text {
   rows = records.map(record => sighting_row(record))
-  title = "{herd.current[records[0].id]}: {records.size.with_noun("sighting")}"
+  title = "{records[0].id}: {records.size.with_noun("sighting")}"
   "{title}\n{unicode.format_table(rows, [])}"
 }
 
