@@ -61,24 +61,24 @@ pub fn Herd.name_of(self, id: Id) -> Id {
 pub fn Herd.animals(self) -> List<List<Record>> {
   // Each sighting is there once, under its own animal, and each animal is there once.
   claim every animal in result { @is_history(animal) }
-  claim @is_roll_call(result.map(animal => animal[0].id))
+  claim @is_roll_call(result.map(animal => @current[animal[0].id]))
 
   records = @by_date()
   groups = records.group_by(record => copy @current[record.id])
-  prove every end, group in groups { @is_history(group) and group[0].id == end } by {
+  prove every end, group in groups { @is_history(group) and @current[group[0].id] == end } by {
     group_is_history(self, records, end, group)
   }
 
   groups.values()
 }
 
-// These are all the records that lead to the first one and no others, once each, earliest first.
+// These are all the records of the first one's animal and no others, once each, earliest first.
 pub spec fn Herd.is_history(self, animal: [Record]) -> Bool {
   animal.size > 0
     and is_in_order(animal)
-    and (every record in animal { @holds(record) and @current.get(record.id) == animal[0].id })
-    and every id, end in @current {
-      end != animal[0].id or any record in animal { record.id == id }
+    and (every record in animal { @holds(record) and @are_one(record.id, animal[0].id) })
+    and every id, _ in @current {
+      not @are_one(id, animal[0].id) or any record in animal { record.id == id }
     }
 }
 
@@ -108,7 +108,7 @@ fn Herd.by_date(self) -> List<Record> {
 proof fn group_is_history(herd: Herd, records: [Record], end: Id, group: [Record]) {
   require herd.is_by_date(records), group.size > 0
   require identical(group, records.filter(record => herd.current.get(record.id) == end))
-  claim herd.is_history(group) and group[0].id == end
+  claim herd.is_history(group) and herd.current[group[0].id] == end
 
   prove is_in_order(group)
   prove every record in group { herd.holds(record) and herd.current.get(record.id) == end }
@@ -116,12 +116,4 @@ proof fn group_is_history(herd: Herd, records: [Record], end: Id, group: [Record
   prove every id, other in herd.current {
     other != end or any record in group { record.id == id }
   }
-
-  // A link from the first would lead to an earlier record of the same group.
-  if group[0].link is some(link) {
-    prove herd.current.get(link.to) == end
-    prove any record in group { record.id == link.to }
-  }
-
-  prove group[0].link is none
 }

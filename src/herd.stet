@@ -1,6 +1,6 @@
 // The rules about records, with no files or locks. A Herd holds whole animals: every one in the
 // registry for a head count, or just the two that a judgment is about.
-import ./record { Id, Judgment, Link, Match, Record, Retraction, Review }
+import ./record { Correction, Id, Judgment, Link, Match, Record, Retraction, Review }
 
 part census, moves, whole
 
@@ -11,13 +11,14 @@ pub type Herd {
 }
   claim links_are_sound(@records, @current)
   claim differences_are_kept(@records, @current)
-  // A move may take a link or a match to another record, and has its own claims.
-  claim every method except [rearrange] {
+  // A move may take a link or a match to another record, and a correction changes a sighting. Each
+  // has its own claims.
+  claim every method except [rearrange, correct] {
     every id, was in old @records { @records.get(id) is some(now) and now.keeps(was) }
   }
 
 // Every identifier leads to a record that has no link, and `current` agrees with each link on the
-// way. A link leads to an earlier record, which lists it.
+// way. A link leads to a record that precedes its own, and lists it.
 spec fn links_are_sound(records: Map<Id, Record>, current: Map<Id, Id>) -> Bool {
   (every id, end in current {
     records.has(id) and records.has(end) and records[end].link is none
@@ -64,7 +65,7 @@ pub fn Herd.of(take found: List<Record>) -> Herd {
     }
   }
 
-  found.sort_by(record => (record.sighting.date, record.id[..]))
+  found.sort_by(record => (record.original_date(), record.id[..]))
   var records = Map<Id, Record>(), current = Map<Id, Id>()
   for record in take found { admit(edit records, edit current, record) }
 
@@ -330,6 +331,19 @@ pub fn Herd.separate(edit self, first: Id, second: Id, review: Review) -> Separa
   @records[second].opposed_by.add(first)
   @records[first].differences[second] = review
   outcome
+}
+
+// Changes the given details of one record's sighting.
+pub fn Herd.correct(edit self, id: Id, correction: Correction) {
+  require @records.has(id)
+  claim @records.get(id) is some(now) and now.is_corrected((old @records)[id], correction)
+
+  // No other sighting changes, and no animal, judgment or retraction does.
+  claim @differs_only_in(old self, id) and identical(@current, old @current)
+  claim every judgment: Judgment { @stands(judgment) == (old self).stands(judgment) }
+  claim @records[id].retractions == (old @records)[id].retractions
+
+  @records[id].correct(correction)
 }
 
 // Following one or more links never comes back to where it began, and never changes which current

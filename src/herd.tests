@@ -1,5 +1,5 @@
-import ./record { Link }
-import ./samples { Model, Sample, Step, review, sample_herd, seen, standing_in }
+import ./record { Correction, Link }
+import ./samples { Model, Sample, Step, january, review, sample_herd, seen, standing_in }
 
 fn forwarding(record: Record, to: Id) -> Record { Record { ..record, link: Link { to } } }
 
@@ -77,7 +77,7 @@ test "judgments agree with the model, and their records read back" (steps: List<
     expect standing_in(herd) == Set.of(model.standing.map(made => made.spelled()))
     for sample in Sample.all {
       expect herd.current[sample.id] == model.current(sample)
-      expect herd.name_of(sample.id) == model.current(sample)
+      expect herd.name_of(sample.id) == model.name(sample)
     }
 
     expect Herd.of(herd.records.values()) == herd
@@ -90,6 +90,23 @@ fn herd_of_three() -> Herd {
   _ = herd.merge("A", "B", review())
   _ = herd.merge("C", "A", review())
   herd
+}
+
+test "a corrected date renames an animal and reorders the histories, and leaves the links alone" {
+  var herd = herd_of_three()
+  herd.correct("B", Correction { date: january(5) })
+  expect herd.name_of("C") == "A" and herd.current["C"] == "B"
+  expect herd.animals().map(animal => animal.map(record => copy record.id).join(""))
+    == ["E", "D", "ACB", "F"]
+  expect Herd.of(herd.records.values()) == herd
+}
+
+test "correcting a sighting back leaves its record as it was added" {
+  var herd = herd_of_three()
+  herd.correct("A", Correction { date: january(8), note: "calf" })
+  herd.correct("A", Correction { date: january(1), place: "Purros" })
+  herd.correct("A", Correction { date: january(3), place: "Hoanib", note: "" })
+  expect herd == herd_of_three()
 }
 
 test "a move that would change an answer isn't allowed" {

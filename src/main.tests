@@ -478,6 +478,7 @@ test "the commands agree with the model" (
           step = model.chosen(choice) else continue
           retract_in_both(edit model, step.second, step.first)
         }
+        :redate(..) => {}  // There's no command for this yet.
       }
     }
 

@@ -3,7 +3,7 @@ import ./chain
 import ./herd { Held, Herd, Move }
 import ./record { Id, Judgment }
 
-// After the moves, `keeper` alone holds the judgment. In a split, it's the earliest of the records
+// After the moves, `keeper` alone holds the judgment. In a split, it precedes the other records
 // that leave, and its own link is the only one between the two parts.
 pub data Plan { moves: List<Move>, keeper: Id, is_split: Bool }
 
@@ -20,7 +20,7 @@ pub fn to_retract(herd: Herd, judgment: Judgment) -> Plan {
   staying = chain.joined_without(herd, current, judgment)
   animal = herd.records.values().filter(record => herd.current[record.id] == current)
   leaving = animal.filter(record => not staying.has(record.id))
-  keeper = leaving.min_by(record => (record.sighting.date, record.id[..]))?.id else judgment.from
+  keeper = leaving.min_by(record => (record.original_date(), record.id[..]))?.id else judgment.from
 
   // The current record that each will have afterward.
   ends =

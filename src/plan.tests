@@ -1,11 +1,15 @@
-import ./record { Retraction }
-import ./samples { Action, Model, Sample, Step, review, sample_herd, standing_in }
+import ./record { Correction, Retraction }
+import ./samples { Action, Model, Sample, Step, january, review, sample_herd, standing_in }
 
 fn expect_agreement(herd: Herd, model: Model) {
   chain.check_links_are_explained(herd)
   expect Herd.of(herd.records.values()) == herd
   expect standing_in(herd) == Set.of(model.standing.map(step => step.spelled()))
-  for sample in Sample.all { expect herd.current[sample.id] == model.current(sample) }
+  for sample in Sample.all {
+    expect herd.current[sample.id] == model.current(sample)
+    expect herd.name_of(sample.id) == model.name(sample)
+    expect herd.records[sample.id].sighting.date == january(model.day(sample))
+  }
 }
 
 fn judge(edit herd: Herd, edit model: Model, step: Step) {
@@ -34,7 +38,7 @@ fn retract(edit herd: Herd, edit model: Model, step: Step, crash_at: Int?) {
   expect_agreement(herd, model)
 }
 
-test "judgments and retractions agree with the model, wherever one is interrupted" (
+test "judgments, retractions and corrections agree with the model, wherever one is interrupted" (
   earlier: List<Step>,
   actions: List<(Action, u8?)>,
 ) {
@@ -46,6 +50,11 @@ test "judgments and retractions agree with the model, wherever one is interrupte
       :retract(choice) => {
         step = model.chosen(choice) else continue
         retract(edit herd, edit model, step, crash.map(moves => Int(moves % 6)))
+      }
+      :redate(sample, day) => {
+        herd.correct(sample.id, Correction { date: january(day) })
+        model.redate(sample, day)
+        expect_agreement(herd, model)
       }
     }
   }

@@ -1,5 +1,5 @@
-// A record, as it's saved in its file. It holds the sighting that opened it, which never moves or
-// changes. An animal is a current record together with all the records that forward to it.
+// A record, as it's saved in its file. It holds the sighting that opened it, which may be corrected
+// but never moves. An animal is a current record together with all the records that forward to it.
 import json { Json }
 import time
 
@@ -11,6 +11,17 @@ pub type Id = Text
 pub type Name = Text where not it.is_blank(), "can't be blank"
 
 pub data Sighting { date: time.Date, place: Name, note: Text = "" }
+
+// The details to change in a sighting. Those that are none stay as they are.
+pub data Correction { date: time.Date? = none, place: Name? = none, note: Text? = none }
+
+pub fn Sighting.corrected(self, correction: Correction) -> Sighting {
+  Sighting {
+    date: correction.date else @date,
+    place: correction.place else @place,
+    note: correction.note else @note,
+  }
+}
 
 // Who made a judgment, when and why.
 pub data Review { reviewer: Name, at: Moment, note: Text = "" }
@@ -40,6 +51,8 @@ pub data Link { to: Id }
 pub data Record {
   id: Id,
   sighting: Sighting,
+  // The date that the sighting was added with, if a correction has given it another.
+  mistyped_date: time.Date? = none,
   // A record is current until it has a link.
   link: Link? = none,
   // The records that may forward to this one. A merge lists one here before it writes the link, so
@@ -114,16 +127,38 @@ pub fn Record.is_seen_before(self, other: Record) -> Bool {
   }
 }
 
-// A link always leads to a record that precedes it, which is why links can't loop.
-pub fn Record.precedes(self, other: Record) -> Bool {
-  claim if @sighting.date < other.sighting.date { result }
-  claim if other.sighting.date < @sighting.date { not result }
+// The sighting's date as it was first typed, which never changes.
+pub fn Record.original_date(self) -> time.Date { @mistyped_date else @sighting.date }
 
-  if @sighting.date == other.sighting.date {
+// A link always leads to a record that precedes it, which is why links can't loop. This goes by the
+// original dates, so that a correction has no link to turn around, and happens in one file.
+pub fn Record.precedes(self, other: Record) -> Bool {
+  claim if @original_date() < other.original_date() { result }
+  claim if other.original_date() < @original_date() { not result }
+
+  if @original_date() == other.original_date() {
     @id < other.id
   } else {
-    @sighting.date < other.sighting.date
+    @original_date() < other.original_date()
   }
+}
+
+pub fn Record.correct(edit self, correction: Correction) {
+  claim @is_corrected(old self, correction)
+
+  original = @original_date()
+  @sighting = @sighting.corrected(correction)
+  @mistyped_date = if @sighting.date == original { none } else { original }
+}
+
+// This has each detail that the correction gives. All else is as it was, and so is its place in the
+// order of links.
+pub spec fn Record.is_corrected(self, was: Record, correction: Correction) -> Bool {
+  @sighting.date == (correction.date else was.sighting.date)
+    and @sighting.place == (correction.place else was.sighting.place)
+    and @sighting.note == (correction.note else was.sighting.note)
+    and @original_date() == was.original_date()
+    and identical(self, Record { ..was, sighting: @sighting, mistyped_date: @mistyped_date })
 }
 
 pub fn Record.holds(self, judgment: Judgment) -> Bool {
@@ -165,6 +200,7 @@ pub spec fn Record.follows(self, was: Record) -> Bool {
 
   @id == was.id
     and @sighting == was.sighting
+    and @mistyped_date == was.mistyped_date
     and (every retraction in was.retractions { @retractions.has(retraction) })
     and (every other in was.absorbed { @absorbed.has(other) })
     and (every other in was.opposed_by { @opposed_by.has(other) })

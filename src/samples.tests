@@ -5,10 +5,13 @@ import ./record { Id, Record, Review, Sighting }
 
 pub fn review() -> Review { Review { reviewer: "Ndapewa", at: Moment.epoch() } }
 
+pub fn january(day: Int) -> time.Date {
+  time.Date.of(2027, 1, day) else panic("that day isn't in January")
+}
+
 // A current record, whose sighting was on this day of January.
 pub fn seen(id: Id, day: Int) -> Record {
-  date = time.Date.of(2027, 1, day) else panic("that day isn't in January")
-  Record { id, sighting: Sighting { date, place: "Hoanib" } }
+  Record { id, sighting: Sighting { date: january(day), place: "Hoanib" } }
 }
 
 // There are few records, so that generated judgments often meet. Two pairs share a day, and the
@@ -40,10 +43,21 @@ fn Step.compares(self, first: Sample, second: Sample) -> Bool {
 }
 
 // A drawn pair seldom has a judgment, so a retraction draws a number that chooses one.
-pub type Action = judge(Step) | retract(choice: u8)
+pub type Action = judge(Step) | retract(choice: u8) | redate(Sample, Day)
 
-// The spec in its plainest form: all that's kept is the judgments, and there are no links.
-pub data Model { standing: List<Step> = [], retracted: List<Step> = [] }
+pub type Day = Int where 1 <= it <= 9
+
+// The spec in its plainest form: all that's kept is the judgments and each sample's day. There are
+// no links, and a correction leaves no trace.
+pub data Model {
+  standing: List<Step> = [],
+  retracted: List<Step> = [],
+  days: List<Int> = Sample.all.map(sample => sample.day),
+}
+
+pub fn Model.day(self, sample: Sample) -> Int { @days[Int(sample)] }
+
+pub fn Model.redate(edit self, sample: Sample, day: Day) { @days[Int(sample)] = day }
 
 // Each sample wears its animal's label.
 fn Model.labels(self) -> List<Int> {
@@ -93,6 +107,12 @@ pub fn Model.retract(edit self, first: Sample, second: Sample) -> Answer {
 
 pub fn Model.head_count(self) -> Int { Set.of(@labels()).size }
 
+pub fn Model.name(self, sample: Sample) -> Id {
+  animal = Sample.all.filter(other => @are_same(sample, other))
+  animal.sorted_by(other => @day(other))[0].id
+}
+
+// Where the animal's links should end, which goes by the days that the samples were added with.
 pub fn Model.current(self, sample: Sample) -> Id {
   animal = Sample.all.filter(other => @are_same(sample, other))
   animal.sorted_by(other => other.day)[0].id
