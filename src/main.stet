@@ -3,23 +3,34 @@ import cli
 import io
 import system
 import time
-import ./herd { Damage }
+import ./herd { Damage, Herd }
 import ./locks
-import ./record { Id, Name, Review, Sighting }
+import ./record { Correction, Id, Name, Record, Review, Sighting }
 import ./registry { NoRegistry, NoSuchRecord, Registry }
 import ./report { Report }
 
 // Every command holds its locks from the read that a save is based on until that save is done,
-// and loses nothing that it read.
+// and loses nothing that it read but the details that it was asked to correct.
 claim before Registry.save(_, held, record) {
   registry.is_new_under(held, record)
     or registry.is_update_under(held, record)
     or registry.is_retraction_under(held, record)
+    or is_asked_correction(held, record)
 }
 
-// Whatever else a save changes, the record keeps its sighting and the retractions that it had.
+// Whatever else a save changes, the record keeps the retractions that it had, and only `correct`
+// changes its sighting.
 claim before Registry.save(_, held, record) {
-  registry.is_new_under(held, record) or registry.follows_what_was_read(record)
+  registry.is_new_under(held, record)
+    or registry.follows_what_was_read(record)
+    or is_asked_correction(held, record)
+}
+
+spec fn is_asked_correction(held: locks.Locks, record: Record) -> Bool {
+  Registry.correct called
+    and any Herd.correct(_, id, correction) returned _ {
+      registry.is_correction_under(held, record, id, correction)
+    }
 }
 
 // No command overwrites its own change with what it read before. Only a retraction saves a record
@@ -49,6 +60,7 @@ data Options {
 type Command =
   | init                                         // make an empty registry
   | add(id: Id, Seen)                            // open a record for a sighting
+  | correct(id: Id, Details)                     // change a sighting's date, place or note
   | same(first: Id, second: Id, Signature)       // merge two records as one animal
   | different(first: Id, second: Id, Signature)  // declare two records different animals
   | retract(first: Id, second: Id, Signature)    // take back the judgment that compared two records
@@ -63,6 +75,14 @@ data Seen {
   note: Text = "",  // anything else, such as a photo's name
 }
 
+data Details {
+  date: time.Date?,  // the right day, such as 2027-01-05
+  place: Name?,      // the right place
+  note: Text?,       // the right note, or "" to clear it
+}
+  where date is not none or place is not none or note is not none,
+    "give at least one of --date, --place and --note"
+
 data Signature {
   reviewer: Name,   // who is making the judgment or the retraction
   note: Text = "",  // what it's based on
@@ -70,6 +90,7 @@ data Signature {
 
 Options is cli.Cli { registry as "-r --registry FOLDER", command as "COMMAND" }
 Seen is cli.Cli
+Details is cli.Cli
 Signature is cli.Cli { reviewer as "--by NAME" }
 
 fn Signature.review(self) -> Review { Review { reviewer: @reviewer, at: Clock.now(), note: @note } }
@@ -89,6 +110,11 @@ fn run(options: Options) -> Report {
     :add(id, seen) => {
       sighting = Sighting { date: seen.date, place: seen.place, note: seen.note }
       report.addition(id, shared_records.add(id, sighting))
+    }
+    :correct(id, details) => {
+      correction = Correction { date: details.date, place: details.place, note: details.note }
+      (was, now) = shared_records.correct(id, correction)
+      report.correction(id, was, now)
     }
     :same(first, second, signature) => {
       (outcome, animals) = shared_records.merge(first, second, signature.review())

@@ -7,7 +7,7 @@ import server/scenarios {
   run_command, write_file,
 }
 import ./record { Record }
-import ./samples { Action, Model, Sample, Step }
+import ./samples { Action, Day, Model, Sample, Step }
 
 // Runs a command that has to succeed, and returns what it printed.
 fn output_of(arguments: Str) -> Text {
@@ -73,7 +73,7 @@ test "a damaged record is reported, and isn't overwritten" with scenarios {
   with_samples(() => {
     contents = each("", "\{", read_file("giraffes/records/B.json") else panic("B was added"))
     write_file("giraffes/records/A.json", contents)
-    for arguments in ["count", "add A --date 2027-01-03 --place Hoanib"] {
+    for arguments in ["count", "add A --date 2027-01-03 --place Hoanib", "correct A --note calf"] {
       outcome = run_command(arguments)
       expect outcome.exit_code == 3 and outcome.stdout == ""
       expect outcome.stderr.starts_with("giraffe: the registry is damaged: record A ")
@@ -402,19 +402,99 @@ test "an animal may have no judgments, and an unknown one is a mistake" with sce
   })
 }
 
+test "a sighting in an earlier release's registry is corrected, any number of times"
+    with scenarios {
+  with_twiga(() => {
+    expect output_of("correct G52 --place 'Purros canyon' --note 'photo 0412'") == """
+      Corrected G52.
+        was  2026-12-19  Purros
+        now  2026-12-19  Purros canyon  photo 0412
+
+      """
+    expect output_of("correct G61 --date 2026-12-27")
+      == "Corrected G61.\n  was  2026-12-28  Sesfontein\n  now  2026-12-27  Sesfontein\n"
+    expect output_of("correct G61 --date 2026-12-27 --place Sesfontein")
+      == "Already correct: G61.\n"
+    expect output_of("history G61") == """
+      Twiga: 4 sightings
+        2026-11-02  Twiga  Hoanib river
+        2026-12-19  G52    Purros canyon  photo 0412
+        2026-12-20  G60    Purros
+        2026-12-27  G61    Sesfontein
+
+      """
+    expect run_command("add G61 --date 2026-12-28 --place Sesfontein") == CommandResult {
+      exit_code: 1,
+      stdout: "Refused: G61 already names another sighting, on 2026-12-27 at Sesfontein.\n",
+    }
+
+    expect output_of("add G61 --date 2026-12-27 --place Sesfontein") == "G61 was already added.\n"
+    expect output_of("correct G52 --note ''") == """
+      Corrected G52.
+        was  2026-12-19  Purros canyon  photo 0412
+        now  2026-12-19  Purros canyon
+
+      """
+  })
+}
+
+test "a correction that's a mistake or is already so saves nothing" with scenarios {
+  with_twiga(() => {
+    saved = file_of("G17")
+    for options in ["", "--date 2026-02-30", "--place ' '", "--place '' --note calf"] {
+      outcome = run_command("correct G17 {options}")
+      expect outcome.exit_code == 2 and outcome.stdout == ""
+    }
+
+    expect run_command("correct G99 --place Purros")
+      == CommandResult { exit_code: 2, stderr: "giraffe: there's no record G99\n" }
+    expect output_of("correct G17 --note ''") == "Already correct: G17.\n"
+    expect file_of("G17") == saved
+  })
+}
+
+test "a corrected date renames an animal in every answer, and changes no other file"
+    with scenarios {
+  with_twiga(() => {
+    others = ["G17", "G52", "G60", "Twiga"]
+    files = others.map(id => file_of(id))
+    judgments = output_of("judgments Twiga")
+    _ = output_of("correct G61 --date 2025-12-28")
+    expect others.map(id => file_of(id)) == files
+    expect output_of("judgments Twiga") == judgments.replace("Twiga: ", "G61: ")
+    expect output_of("history Twiga").starts_with("G61: 4 sightings\n  2025-12-28  G61 ")
+
+    _ = output_of("correct Twiga --date 2026-12-02")
+    expect output_of("retract Twiga G52 --by Uapi")
+      .ends_with("Split into Twiga (1 sighting) and G61 (3 sightings).\n")
+    expect output_of("same G17 Twiga --by Uapi") == "Merged: Twiga now forwards to G17.\n"
+    expect output_of("history") == """
+      G61: 3 sightings
+        2025-12-28  G61  Sesfontein
+        2026-12-19  G52  Purros
+        2026-12-20  G60  Purros
+
+      G17: 2 sightings
+        2026-11-20  G17    Hoanib river
+        2026-12-02  Twiga  Hoanib river
+
+      """
+  })
+}
+
 fn command_for(step: Step) -> Text {
   "{if step.is_same { "same" } else { "different" }} {step.first.id} {step.second.id} --by Uapi"
 }
 
 // What `history` should print.
 fn histories_of(model: Model) -> Text {
-  by_day = Sample.all.sorted_by(sample => sample.day)
+  by_day = Sample.all.sorted_by(sample => model.day(sample))
   by_day
-    .filter(sample => model.current(sample) == sample.id)
-    .map(current => {
-      animal = by_day.filter(sample => model.are_same(sample, current))
-      rows = animal.map(sample => "  2027-01-0{sample.day}  {sample.id}  Hoanib\n")
-      "{current.id}: {animal.size.with_noun("sighting")}\n{rows.join("")}"
+    .filter(sample => model.name(sample) == sample.id)
+    .map(earliest => {
+      animal = by_day.filter(sample => model.are_same(sample, earliest))
+      rows = animal.map(sample => "  2027-01-0{model.day(sample)}  {sample.id}  Hoanib\n")
+      "{earliest.id}: {animal.size.with_noun("sighting")}\n{rows.join("")}"
     })
     .join("\n")
 }
@@ -433,7 +513,7 @@ fn retract_in_both(edit model: Model, first: Sample, second: Sample) {
       verb = if were_same { "is the same as" } else { "is different from" }
       parts = [first, second].map(sample => {
         size = Sample.all.count(other => model.are_same(sample, other))
-        "{model.current(sample)} ({size.with_noun("sighting")})"
+        "{model.name(sample)} ({size.with_noun("sighting")})"
       })
 
       is_split = were_same and not model.are_same(first, second)
@@ -443,6 +523,17 @@ fn retract_in_both(edit model: Model, first: Sample, second: Sample) {
   }
 }
 
+fn redate_in_both(edit model: Model, sample: Sample, day: Day) {
+  was = model.day(sample)
+  model.redate(sample, day)
+  expect output_of("correct {sample.id} --date 2027-01-0{day}")
+    == if day == was {
+      "Already correct: {sample.id}.\n"
+    } else {
+      "Corrected {sample.id}.\n  was  2027-01-0{was}  Hoanib\n  now  2027-01-0{day}  Hoanib\n"
+    }
+}
+
 // Checks that `judgments` has just the model's rows for this sample's animal, in any order.
 fn expect_judgments(model: Model, sample: Sample) {
   about = (model.standing + model.retracted).filter(step => {
@@ -450,7 +541,7 @@ fn expect_judgments(model: Model, sample: Sample) {
   })
 
   lines = output_of("judgments {sample.id}").lines().map(line => copy line)
-  expect lines[0] == "{model.current(sample)}: {about.size.with_noun("judgment")}"
+  expect lines[0] == "{model.name(sample)}: {about.size.with_noun("judgment")}"
   rows = lines[1..].map(line => copy line.trim().cut_text("  ").0)
   expected = about.map(step => {
     "{step.first.id} {if step.is_same { "is the same as" } else { "is different from" }} {step.second.id}"
@@ -478,7 +569,7 @@ test "the commands agree with the model" (
           step = model.chosen(choice) else continue
           retract_in_both(edit model, step.second, step.first)
         }
-        :redate(..) => {}  // There's no command for this yet.
+        :redate(sample, day) => redate_in_both(edit model, sample, day)
       }
     }
 
@@ -884,6 +975,7 @@ test "an old copy of a retired record can't leave another in the wrong animal" w
       "why A C",
       "different A C --by Uapi",
       "same C F --by Uapi",
+      "correct C --place Purros",
     ] {
       expect run_command(arguments) == CommandResult {
         exit_code: 3,

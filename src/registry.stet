@@ -8,7 +8,7 @@ import ./chain
 import ./herd { Damage, Herd, Merge, Separation, has_id, means_same_chains, search_finds }
 import ./locks { Locks }
 import ./plan
-import ./record { Id, Judgment, Match, Record, Retraction, Review, Sighting }
+import ./record { Correction, Id, Judgment, Match, Record, Retraction, Review, Sighting }
 
 // `wait` is how long to wait for any one lock.
 pub type Registry { folder: Path, wait: Duration }
@@ -68,6 +68,22 @@ pub spec fn follows_what_was_read(record: Record) -> Bool {
   }
 }
 
+// The record was read with its animal while these locks were held, and they still are. Only its
+// sighting's details have changed since, and a correction gave those.
+pub spec fn is_correction_under(
+  held: Locks,
+  record: Record,
+  id: Id,
+  correction: Correction,
+) -> Bool {
+  record.id == id
+    and any Registry.read_animals(_, read_under) returned some(herd) {
+      identical(read_under, held)
+        and herd.records.get(id) is some(was)
+        and record.is_corrected(was, correction)
+    }
+}
+
 // When their animals were read under these locks, this judgment of the two records would have been
 // neither a contradiction nor a repeat.
 spec fn is_new_judgment_under(held: Locks, first: Id, second: Id, is_same: Bool) -> Bool {
@@ -110,6 +126,37 @@ pub fn Registry.add(self, id: Id, sighting: Sighting) -> Addition {
 
   @save(held, Record { id, sighting })
   :added
+}
+
+// Changes details of the sighting that was added as `id`. Returns it as it was, and as it is now.
+pub fn Registry.correct(self, id: Id, correction: Correction) -> (Sighting, Sighting) {
+  // It saves just this record, once, with just these details changed.
+  claim before Registry.save(_, held, record) {
+    is_correction_under(held, record, id, correction) and not Registry.save called
+  }
+
+  // It answers with the sighting that it read and the one that it saved. If the details were
+  // already right, it saves nothing.
+  claim if succeeds {
+    any Registry.read_animals returned some(herd) {
+      herd.records.get(id) is some(was)
+        and result.0 == was.sighting
+        and result.1 == was.sighting.corrected(correction)
+    }
+  }
+
+  claim if succeeds and result.0 == result.1 { Registry.save never called }
+  claim if succeeds and result.0 != result.1 {
+    any Registry.save(_, _, record) returned _ { record.sighting == result.1 }
+  }
+
+  var turn = @take_turn(id, id)
+  chain.check_links_are_explained(turn.herd)
+  was = copy turn.herd.records[id].sighting
+  turn.herd.correct(id, correction)
+  record = turn.herd.records[id]
+  if record.sighting != was { @save(turn.held, record) }
+  (was, record.sighting)
 }
 
 // Declares that two records are one animal. Returns their animals as it found them, too.

@@ -5,7 +5,7 @@ import unicode
 import ./chain
 import ./herd { Herd, Merge, Separation }
 import ./ledger
-import ./record { Id, Judgment, Record, Review }
+import ./record { Id, Judgment, Record, Review, Sighting }
 import ./registry { Addition, Withdrawal }
 
 pub data Report { text: Text, is_refusal: Bool = false }
@@ -21,6 +21,16 @@ pub fn addition(id: Id, outcome: Addition) -> Report {
       refusal("{id} already names another sighting, on {other.date} at {place}.\n")
     }
   }
+}
+
+pub fn correction(id: Id, was: Sighting, now: Sighting) -> Report {
+  if now == was { return Report { text: "Already correct: {id}.\n" } }
+  rows = [details_row("was", was), details_row("now", now)]
+  Report { text: "Corrected {id}.\n{unicode.format_table(rows, [])}" }
+}
+
+fn details_row(when: Str, sighting: Sighting) -> List<Text> {
+  ["", when, "{sighting.date}", sighting.place, sighting.note]
 }
 
 pub fn merge(herd: Herd, first: Id, second: Id, outcome: Merge) -> Report {
