@@ -581,6 +581,62 @@ test "the commands agree with the model" (
   })
 }
 
+// The command for a drawn action. The model is only there to choose a judgment to retract.
+fn command_for_action(edit model: Model, action: Action) -> Text {
+  match action {
+    :judge(step) => {
+      _ = model.accepts(step)
+      command_for(step)
+    }
+    :retract(choice) => {
+      step = model.chosen(choice) else return "count"
+      _ = model.retract(step.first, step.second)
+      "retract {step.second.id} {step.first.id} --by Uapi"
+    }
+    :redate(sample, day) => "correct {sample.id} --date 2027-01-0{day}"
+  }
+}
+
+// Runs a command on the usual registry, and then on the one that was typed correctly.
+fn run_in_both(arguments: Str) -> (CommandResult, CommandResult) {
+  // Judgments are ordered by time, so they mustn't tie in just one of the two.
+  _ = tasks.sleep(1s)
+  (run_command(arguments), run_command("-r right {arguments}"))
+}
+
+test "after corrections, every answer is that of a registry which was typed correctly" (
+  days: [Day; 6],
+  earlier: List<Step>,
+  later: List<Action>,
+) with scenarios {
+  set_time_limit(120s)
+  with_samples(() => {
+    details = days.map(day => "--date 2027-01-0{day} --place Purros --note 'photo {day}'")
+    _ = output_of("-r right init")
+    for at, sample in Sample.all { _ = output_of("-r right add {sample.id} {details[at]}") }
+
+    var model = Model {}
+    for step in earlier {
+      _ = run_in_both(command_for_action(edit model, :judge(step)))
+    }
+
+    for at, sample in Sample.all { _ = output_of("correct {sample.id} {details[at]}") }
+
+    var commands: List<Text> = ["history"]
+    for action in later { commands.push(command_for_action(edit model, action)) }
+    commands += ["history", "count"]
+    for at, sample in Sample.all {
+      commands.push("add {sample.id} {details[at]}")
+      commands += ["history {sample.id}", "judgments {sample.id}", "why A {sample.id}"]
+    }
+
+    for arguments in commands {
+      (corrected, right) = run_in_both(arguments)
+      expect corrected == right and right.stderr == ""
+    }
+  })
+}
+
 const state_reads: List<Text> = ["history", "why A C", "why B D", "why A E", "why D E"]
 
 // A and C are different, and each has been merged into an earlier record: A into B, and C into D.
@@ -789,6 +845,50 @@ test "whatever fails as three reviewers work on one animal, nothing that was rep
   })
 }
 
+// The first makes a retired record the earliest, and the second makes the current one the latest.
+test "whatever fails, a correction is made whole or not at all" with scenarios {
+  set_time_limit(120s)
+  command = each("correct F --date 2026-12-09 --note calf", "correct B --date 2027-02-01")
+  with_a_tangle(() => check_all_or_nothing(command, reads: tangle_reads))
+}
+
+table CorrectionRace   | first: Str                               | second: Str {
+  two_details          | "correct F --date 2026-12-09"            | "correct F --place Purros"
+  same_correction      | "correct A --note calf"                  | "correct A --note calf"
+  two_earliest         | "correct F --date 2026-12-09"            | "correct C --date 2026-12-08"
+  correction_and_merge | "correct E --date 2026-12-09"            | "same F E --by Ndapewa"
+  merge_and_correction | "same F E --by Ndapewa"                  | "correct E --date 2026-12-09"
+  correction_and_split | "correct F --date 2026-12-09"            | "retract A C --by Tangeni"
+  split_and_correction | "retract A C --by Tangeni"               | "correct A --date 2027-02-01"
+  rival_and_correction | "different A E --by Uapi"                | "correct E --note calf"
+  add_and_correction   | "add A --date 2027-01-03 --place Hoanib" | "correct A --note calf"
+  history_and_redating | "history"                                | "correct B --date 2027-02-01"
+}
+
+test "a correction and another command at once act as if one ran after the other" with scenarios {
+  set_time_limit(120s)
+  race = each(CorrectionRace.all)
+  with_a_tangle(() => check_concurrent(race.first, race.second, reads: ["history", "judgments F"]))
+}
+
+test "whatever fails as a record is corrected twice and split off, all that was reported lasts"
+    with scenarios {
+  set_time_limit(120s)
+  with_a_tangle(() => {
+    commands = ["correct A --date 2026-12-03", "correct A --note calf", "retract A C --by Tangeni"]
+    exit_codes = simulate(
+      () => tasks.map_index(commands.size, index => run_command(commands[index]).exit_code)
+    )
+    power_loss()
+
+    histories = output_of("history")
+    expect exit_codes[0] != 0 or histories.contains("  2026-12-03  A  Hoanib")
+    expect exit_codes[1] != 0 or histories.contains("  A  Hoanib  calf")
+    expect exit_codes[2] != 0 or output_of("history F").starts_with("A: 2 sightings")
+    for sample in Sample.all { expect histories.count("  {sample.id}  Hoanib") == 1 }
+  })
+}
+
 test "a stray copy of a record is never counted" with scenarios {
   with_samples(() => {
     saved = read_file("giraffes/records/A.json") else panic("A was added")
@@ -847,6 +947,20 @@ test "nor can an old copy of a record that's further down the links" with scenar
       exit_code: 3,
       stderr: "giraffe: the registry is damaged: record D forwards to B, which doesn't list it\n",
     }
+  })
+}
+
+test "an old copy of a corrected record takes back the correction, and damages no link"
+    with scenarios {
+  with_a_tangle(() => {
+    _ = output_of("correct A --date 2026-12-03")
+    histories = output_of("history")
+    id = each("B", "F")
+    restoring(id, () => {
+      _ = output_of("correct {id} --date {each("2026-01-01", "2028-01-01")}")
+    })
+
+    expect output_of("history") == histories
   })
 }
 
