@@ -71,6 +71,12 @@ assert run("retract", star[1], star[0], "--by", "Uapi")[1:] == [
 ]
 assert run("count") == ["30,004 giraffes in 50,002 sightings"]
 
+# A correction saves one file, even if it renames the animal.
+assert run("correct", star[-1], "--date", "2026-01-05")[0] == f"Corrected {star[-1]}."
+assert run("history", star[0])[0] == f"{star[-1]}: 9,999 sightings"
+assert run("correct", chain[0], "--date", "2028-01-05")[0] == f"Corrected {chain[0]}."
+assert run("history", chain[4999])[0] == f"{chain[1]}: 5,000 sightings"
+
 # The most files that a retraction can save: every record has to forward to a new current one.
 # Each save waits for the disk, so this animal is smaller, unless MOVED says otherwise.
 moved = [f"M{number:05}" for number in range(int(os.environ.get("MOVED", 500)))]

@@ -81,6 +81,20 @@ def a_retraction_stops_only_its_own_animal_and_each_part_then_has_a_lock():
         run("split", "same", "B", "C", "--by", "Uapi")
 
 
+def a_correction_stops_only_its_own_animal_even_once_it_is_renamed():
+    make_registry("renamed", "ABC")
+    run("renamed", "same", "A", "B", "--by", "Uapi")
+    run("renamed", "correct", "B", "--date", "2026-01-05")
+    with open("renamed/locks/A") as lock:
+        fcntl.flock(lock, fcntl.LOCK_EX)
+        run("renamed", "--wait", "100ms", "correct", "B", "--note", "calf", exit_code=4)
+        waiting = start("renamed", "correct", "B", "--place", "Purros")
+        wait_until_locked("renamed/records")
+        run("renamed", "correct", "C", "--note", "calf")
+        assert waiting.poll() is None
+    assert finish(waiting).endswith("  now  2026-01-05  Purros\n")
+
+
 def a_head_count_waits_for_merges_and_new_ones_wait_for_it():
     make_registry("counted", "AB")
     merge_under_way = os.open("counted/records", os.O_RDONLY)
@@ -93,7 +107,7 @@ def a_head_count_waits_for_merges_and_new_ones_wait_for_it():
 
 
 def animals_in(registry, ids):
-    """Returns each identifier's current record, having checked that each sighting shows once."""
+    """Returns the name of each identifier's animal, having checked that each sighting shows once."""
     shown = []
     for history in run(registry, "history").split("\n\n"):
         title, *rows = history.splitlines()
@@ -190,9 +204,41 @@ def a_crowd_that_retracts_leaves_what_the_standing_judgments_give(seed):
     assert len({frozenset(judgment[:2]) for judgment in standing}) == len(standing), seed
 
 
+def a_crowd_that_corrects_loses_no_detail(seed):
+    registry = f"correcting{seed}"
+    ids = [f"G{number}" for number in range(9)]
+    make_registry(registry, ids)
+
+    # Each detail is corrected once, by a command of its own, amid merges and retractions.
+    chance = random.Random(seed)
+    right = {id: [f"2027-01-0{chance.randint(1, 9)}", f"Camp{id}", f"photo{id}"] for id in ids}
+    options = ["--date", "--place", "--note"]
+    commands = [["correct", id, *detail] for id in ids for detail in zip(options, right[id])]
+    for verb in ["same"] * 20 + ["retract"] * 40:
+        commands.append([verb, *chance.sample(ids, 2), "--by", "Uapi"])
+    chance.shuffle(commands)
+
+    def review(number):
+        command = commands[number]
+        exit_code, _ = run_or_kill(random.Random(f"{seed} {number}"), registry, *command)
+        if exit_code == -9 and command[0] == "correct":
+            run(registry, *command)
+
+    with ThreadPoolExecutor(8) as reviewers:
+        list(reviewers.map(review, range(len(commands))))
+
+    rows = [line.split() for line in run(registry, "history").splitlines() if line.startswith(" ")]
+    assert {id: [date, *details] for date, id, *details in rows} == right, seed
+    names = animals_in(registry, ids)
+    for id in ids:
+        assert names[id] == min((right[one][0], one) for one in ids if names[one] == names[id])[1]
+
+
 a_held_lock_stops_only_its_own_animal()
 a_retraction_stops_only_its_own_animal_and_each_part_then_has_a_lock()
+a_correction_stops_only_its_own_animal_even_once_it_is_renamed()
 a_head_count_waits_for_merges_and_new_ones_wait_for_it()
 for seed in range(4):
     a_crowd_with_kills_breaks_no_rule(seed)
     a_crowd_that_retracts_leaves_what_the_standing_judgments_give(seed)
+    a_crowd_that_corrects_loses_no_detail(seed)
