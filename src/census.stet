@@ -69,6 +69,8 @@ pub fn Herd.animals(self) -> List<List<Record>> {
     group_is_history(self, records, end, group)
   }
 
+  prove every _, end in @current { groups.has(end) }
+  prove groups.values().map(animal => @current[animal[0].id]) == groups.keys()
   groups.values()
 }
 

@@ -5,17 +5,17 @@ import system
 import time
 import ./herd { Damage, Herd }
 import ./locks
-import ./record { Correction, Id, Name, Record, Review, Sighting }
+import ./record { Correction, Id, Name, Review, Sighting }
 import ./registry { NoRegistry, NoSuchRecord, Registry }
 import ./report { Report }
 
 // Every command holds its locks from the read that a save is based on until that save is done,
-// and loses nothing that it read but the details that it was asked to correct.
+// and loses nothing that it read but the details that it corrects.
 claim before Registry.save(_, held, record) {
   registry.is_new_under(held, record)
     or registry.is_update_under(held, record)
     or registry.is_retraction_under(held, record)
-    or is_asked_correction(held, record)
+    or registry.is_correction_under(held, record)
 }
 
 // Whatever else a save changes, the record keeps the retractions that it had, and only `correct`
@@ -23,15 +23,10 @@ claim before Registry.save(_, held, record) {
 claim before Registry.save(_, held, record) {
   registry.is_new_under(held, record)
     or registry.follows_what_was_read(record)
-    or is_asked_correction(held, record)
+    or (Herd.correct called and registry.is_correction_under(held, record))
 }
 
-spec fn is_asked_correction(held: locks.Locks, record: Record) -> Bool {
-  Registry.correct called
-    and any Herd.correct(_, id, correction) returned _ {
-      registry.is_correction_under(held, record, id, correction)
-    }
-}
+claim never uses Herd.correct except [Registry.correct]
 
 // No command overwrites its own change with what it read before. Only a retraction saves a record
 // twice, and it saves each as its latest step left it.

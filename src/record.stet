@@ -151,13 +151,17 @@ pub fn Record.correct(edit self, correction: Correction) {
   @mistyped_date = if @sighting.date == original { none } else { original }
 }
 
-// This has each detail that the correction gives. All else is as it was, and so is its place in the
-// order of links.
+// This has each detail that the correction gives, and all else is as it was.
 pub spec fn Record.is_corrected(self, was: Record, correction: Correction) -> Bool {
   @sighting.date == (correction.date else was.sighting.date)
     and @sighting.place == (correction.place else was.sighting.place)
     and @sighting.note == (correction.note else was.sighting.note)
-    and @original_date() == was.original_date()
+    and @keeps_all_but_details(was)
+}
+
+// Only the sighting may have changed, and the record's place in the order of links hasn't.
+pub spec fn Record.keeps_all_but_details(self, was: Record) -> Bool {
+  @original_date() == was.original_date()
     and identical(self, Record { ..was, sighting: @sighting, mistyped_date: @mistyped_date })
 }
 

@@ -69,19 +69,13 @@ pub spec fn follows_what_was_read(record: Record) -> Bool {
 }
 
 // The record was read with its animal while these locks were held, and they still are. Only its
-// sighting's details have changed since, and a correction gave those.
-pub spec fn is_correction_under(
-  held: Locks,
-  record: Record,
-  id: Id,
-  correction: Correction,
-) -> Bool {
-  record.id == id
-    and any Registry.read_animals(_, read_under) returned some(herd) {
-      identical(read_under, held)
-        and herd.records.get(id) is some(was)
-        and record.is_corrected(was, correction)
-    }
+// sighting's details have changed since.
+pub spec fn is_correction_under(held: Locks, record: Record) -> Bool {
+  any Registry.read_animals(_, read_under) returned some(herd) {
+    identical(read_under, held)
+      and herd.records.get(record.id) is some(was)
+      and record.keeps_all_but_details(was)
+  }
 }
 
 // When their animals were read under these locks, this judgment of the two records would have been
@@ -132,7 +126,13 @@ pub fn Registry.add(self, id: Id, sighting: Sighting) -> Addition {
 pub fn Registry.correct(self, id: Id, correction: Correction) -> (Sighting, Sighting) {
   // It saves just this record, once, with just these details changed.
   claim before Registry.save(_, held, record) {
-    is_correction_under(held, record, id, correction) and not Registry.save called
+    Herd.correct called and is_correction_under(held, record) and not Registry.save called
+  }
+
+  claim before Registry.save(_, _, record) {
+    any Registry.read_animals returned some(herd) {
+      herd.records.get(id) is some(was) and record.is_corrected(was, correction)
+    }
   }
 
   // It answers with the sighting that it read and the one that it saved. If the details were
@@ -364,6 +364,8 @@ pub fn Registry.retract(self, first: Id, second: Id, review: Review) -> (Withdra
     // allow(slow-guard): the check only reads what the move names, and the plan isn't proved.
     turn.herd.rearrange(move)
     proof means_same_chains(was, before, turn.herd)
+    prove was.records.has(move.id) and turn.herd.records[move.id].id == move.id
+    prove turn.herd.records[move.id].follows(was.records[move.id])
     @save(turn.held, turn.herd.records[move.id])
   }
 
