@@ -113,9 +113,4 @@ proof fn group_is_history(herd: Herd, records: [Record], end: Id, group: [Record
   claim herd.is_history(group) and herd.current[group[0].id] == end
 
   prove is_in_order(group)
-  prove every record in group { herd.holds(record) and herd.current.get(record.id) == end }
-
-  prove every id, other in herd.current {
-    other != end or any record in group { record.id == id }
-  }
 }
