@@ -3,7 +3,7 @@
 `giraffe` counts giraffes from sightings. Each sighting opens a record, and reviewers declare that
 two records are the same animal or different ones. Any number of them can work at once. A judgment
 that contradicts standing ones is refused, with the chain of judgments that rules it out. A wrong
-one can be retracted.
+one can be retracted, and a mistyped sighting can be corrected.
 
 ## Using it
 Build it with `stet release -o out/giraffe`, and put out/ on your PATH. It runs on Linux.
@@ -53,6 +53,17 @@ saved like any other, and still stands if those are retracted. Confirmations tha
 `retract` was added weren't kept, so make them again if they should count. The other judgments in an
 older registry can be listed and retracted.
 
+To correct a sighting, give the identifier that it was added as, merged or not, and any of `--date`,
+`--place` and `--note`. The details that you leave out stay, and `--note ""` clears the note.
+
+    $ giraffe correct G52 --place "Purros canyon" --note "photo 0412"
+    Corrected G52.
+      was  2026-12-19  Purros
+      now  2026-12-19  Purros canyon  photo 0412
+
+Every answer is then as if it had been typed that way, and `add` compares with the new details. An
+animal goes by the identifier of its earliest sighting, so a corrected date may rename it.
+
 The registry is the folder `giraffes`, or the one given by `--registry`. Everyone who uses it needs
 to write its files, so reviewers with their own accounts need a shared group and a umask of 002.
 Make the folder before `init`, as in `install -d -g GROUP -m 2775 giraffes`, so that new files get
@@ -63,7 +74,7 @@ Have everyone use the same release, since an earlier one may report a later one'
 
 | Exit code | Meaning |
 |-|-|
-| 0 | Done, already known or already retracted |
+| 0 | Done, or already known, retracted or correct |
 | 1 | Refused |
 | 2 | A mistake in the command, or an unknown record or registry |
 | 3 | The disk or the output failed, or the registry is damaged |
@@ -73,7 +84,8 @@ Have everyone use the same release, since an earlier one may report a later one'
 Restore the whole folder if you can, while nobody is working. If you put back single files, run
 `count` before anything else. Other commands read only some records, so until `count` passes, they
 may leave out a sighting or accept a judgment that they should refuse. An old file can also bring
-back a judgment that has been retracted since, or lose one that a retraction moved into it.
+back a judgment that has been retracted since, lose one that a retraction moved into it, or undo a
+correction of its sighting.
 
 | If `count` says that a record | Then |
 |-|-|
@@ -94,6 +106,11 @@ ways that change no answer, until one record holds both the judgment and the onl
 two parts. It then saves that record with the retraction in their place. That last rename is the
 retraction, so a crash before it leaves nothing to undo. At worst it saves every record that leaves,
 which took 3 seconds for 10,000.
+
+A correction locks and reads its animal, and saves one record. Links are ordered by the dates as
+they were first typed, so it has none to turn around: a record whose date is corrected keeps the old
+one as `mistyped_date`, which no answer shows. An animal's current record, which has its lock, may
+then not be the one that it goes by. `Merged: X now forwards to Y` gives the two animals' names.
 
 Commands about other animals go on meanwhile. Only `count` and a full `history` hold up everyone,
 while they wait for the commands under way and read the registry. That takes about half a second
@@ -116,14 +133,19 @@ first release listed a difference in only one of its records. So it fails if any
 - Afterward, their identifiers each lead to one current record, with no loops, and no animal has a
   difference within it.
 
+**Proved of a correction:**
+- It saves just that record, once, with the details that were given and the others as they were. It
+  saves nothing if they were already right, and otherwise saves before it's reported.
+- It changes no other sighting, no link, and no judgment or retraction.
+
 **Proved of reading and saving:**
 - Having locked an animal, a command reads all of its records, unchanged, and takes in no others.
   This assumes an undamaged registry, and that nobody else changes an animal while it's locked.
 - A command locks records in order of identifier. It holds those locks from the read that a save is
   based on until its last save.
-- A saved record keeps its sighting and its retractions, whichever command saves it. Outside a
-  retraction, it keeps its link and its standing judgments too. A file that can't be read is never
-  taken for a missing one.
+- A saved record keeps its retractions, whichever command saves it, and only `correct` changes its
+  sighting. Outside a retraction, it keeps its link and its standing judgments too. A file that
+  can't be read is never taken for a missing one.
 - A judgment that's refused, repeats its pair's standing one or names one record twice saves
   nothing. Any other is saved before it's reported. A `retract` that finds no standing judgment
   saves nothing.
@@ -135,6 +157,8 @@ first release listed a difference in only one of its records. So it fails if any
   if one of those names a record whose file is gone.
 - The head count has one giraffe for each current record.
 - The histories have each animal once, and each sighting once, under its own animal, earliest first.
+- The name that's worked out for an animal is that of a sighting with its earliest date, as
+  corrected. That each answer prints that name is only tested.
 - A chain runs unbroken between the two records, by standing judgments. It has one difference
   if they're different animals and none if they're the same, and no such chain is shorter.
 - `judgments` takes just the judgments that name the animal from the files that it reads, retracted
@@ -156,8 +180,10 @@ first release listed a difference in only one of its records. So it fails if any
 - That the locks really keep others out and never deadlock, and that `count` and a full `history`
   hold theirs. Pairs of commands are interleaved at each file operation, three race in simulation,
   and eight real processes race while some are killed.
-- That no sighting, judgment or retraction is lost or doubled by a crash, even one in `init`.
-  A kill, a power cut and a failing disk are simulated at each file operation.
+- That no sighting, judgment, retraction or correction is lost or doubled by a crash, even one in
+  `init`. A kill, a power cut and a failing disk are simulated at each file operation.
+- That every answer after a correction is the one that typing it correctly would have given. Drawn
+  commands are run on a corrected registry and on a correctly typed one, and have to print the same.
 - That the check before a merge finds what it should, and that a `count` which passes agrees with
   the judgments that are left, with drawn judgments and any one file put back.
 - That a retraction's moves always pass their checks, and that `retract` tells a pair whose judgment
