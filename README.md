@@ -118,63 +118,66 @@ for 50,000 sightings. `judgments` locks just its own animal, but reads every fil
 first release listed a difference in only one of its records. So it fails if any can't be read.
 
 ## What's proved and what's tested
+The proofs are about what a command works out and saves. They assume that the registry is undamaged,
+and that the locks keep others out. A command that fails or is killed gives no answer, so what they
+say about answers doesn't cover it. Crashes, the locks themselves, the files' JSON, the command line
+and the printed text are only tested.
+
 **Proved of a judgment:**
-- It never puts two records that were declared different into one animal.
+- It never puts two records with a standing difference into one animal.
 - Afterward, every identifier still leads to exactly one current record, with no loops.
 - A merge joins just the two animals, and no judgment adds, loses or changes a sighting.
-- It's refused exactly when it contradicts the standing ones. Its two animals give the same answer
-  as the whole registry would.
+- It's refused exactly when it contradicts the standing ones. Reading just its two animals gives the
+  same answer as reading the whole registry would.
 
 **Proved of a retraction:**
 - It retracts a judgment exactly when the two identifiers have a standing one. Afterward that
   judgment no longer stands, and every other one in those animals still does.
-- Each save but the last leaves the animals and their standing judgments as they were. The last
-  changes one record, which then has the retraction.
-- Afterward, their identifiers each lead to one current record, with no loops, and no animal has a
-  difference within it.
+- It takes effect in its last save, which changes one record. The saves before that leave the
+  animals and their standing judgments as they were. This relies on a check of each step as it runs.
 
 **Proved of a correction:**
-- It saves just that record, once, with the details that were given and the others as they were. It
-  saves nothing if they were already right, and otherwise saves before it's reported.
+- It changes just the details that were given, in one save of that record, before it's reported. If
+  they were already right, it saves nothing.
 - It changes no other sighting, no link, and no judgment or retraction.
 
 **Proved of reading and saving:**
 - Having locked an animal, a command reads all of its records, unchanged, and takes in no others.
-  This assumes an undamaged registry, and that nobody else changes an animal while it's locked.
 - A command locks records in order of identifier. It holds those locks from the read that a save is
   based on until its last save.
-- A saved record keeps its retractions, whichever command saves it, and only `correct` changes its
-  sighting. Outside a retraction, it keeps its link and its standing judgments too. A file that
-  can't be read is never taken for a missing one.
+- No save drops a retraction, and only `correct` changes a sighting. Only `retract` changes a link
+  that's already there, or takes a standing judgment out of a record.
+- A file that can't be read is never taken for a missing one.
 - A judgment that's refused, repeats its pair's standing one or names one record twice saves
   nothing. Any other is saved before it's reported. A `retract` that finds no standing judgment
   saves nothing.
-- A merge's link or a difference is only saved once the other record has been saved with it listed,
-  and only then counts as recorded. Each save asks for a durable write.
+- Before a merge or a difference is saved in one record, the other record is saved with a mention of
+  it. Each save asks for a write that will survive a power cut.
 
 **Proved of the answers:**
 - `count` and a full `history` read every record that's in the folder's listing, and give no answer
   if one of those names a record whose file is gone.
 - The head count has one giraffe for each current record.
-- The histories have each animal once, and each sighting once, under its own animal, earliest first.
-- The name that's worked out for an animal is that of a sighting with its earliest date, as
-  corrected. That each answer prints that name is only tested.
+- The histories have each animal once, and each sighting once, under its own animal. An animal's
+  sightings are in order of date. The order of the animals is only tested.
+- An animal is named after a sighting with its earliest date, as corrected. Which one wins a tie,
+  and that each answer uses this name, are only tested.
 - A chain runs unbroken between the two records, by standing judgments. It has one difference
   if they're different animals and none if they're the same, and no such chain is shorter.
 - `judgments` takes just the judgments that name the animal from the files that it reads, retracted
   or not, and a standing one only once. Finding those files, and the order, are only tested.
 
-**Checked as it runs:** A command that finds damage reports it, and changes nothing.
-- Whenever an animal is read: that its links are sound, that the standing judgments join just its
-  records, and that it has no difference within it.
-- Before a retraction's last save: the same, of the animals that it would leave. So that an animal
-  splits just where it should is checked on every call. Each earlier move is checked too.
-- Before a merge: that no record which was declared different from either animal forwards to one of
-  them unlisted. So an old copy of one file, put back by hand, can't hide a difference that's in
-  another. Old copies of several files can, and so can one if the difference was saved by a release
-  that didn't yet list it in its second record.
-- `count` checks the links, merges and differences of the whole registry. It can't notice a lost
-  judgment or file that no other file depends on.
+**Checked as it runs:** If a check fails, the command stops, and no sighting or judgment changes.
+- Whenever an animal is read: that its identifiers lead to one current record with no loops, that
+  the standing judgments join just its records, and that it has no difference within it.
+- Before a retraction's last save: the same, of the animals that it would leave. So a split is
+  checked on every call, and isn't proved to be right beforehand.
+- Before a merge: that an old copy of one file, put back by hand, isn't hiding a difference that's
+  saved in another file. Old copies of several files can get past this check. So can one, if the
+  difference dates from the first release.
+- In `count`: that the links, merges and differences of the whole registry agree with each other.
+  That doesn't show that nothing was lost. It can pass after an old file has undone a judgment, a
+  retraction or a correction, or after the loss of a file that no other names.
 
 **Only tested:**
 - That the locks really keep others out and never deadlock, and that `count` and a full `history`
@@ -186,10 +189,9 @@ first release listed a difference in only one of its records. So it fails if any
   commands are run on a corrected registry and on a correctly typed one, and have to print the same.
 - That the check before a merge finds what it should, and that a `count` which passes agrees with
   the judgments that are left, with drawn judgments and any one file put back.
-- That a retraction's moves always pass their checks, and that `retract` tells a pair whose judgment
+- That a retraction's steps always pass their checks, and that `retract` tells a pair whose judgment
   was retracted from one that never had one.
 - That a record reads back from its JSON, even an earlier release's, that a command ends, and that
-  it reports no damage in a sound registry. The proofs about answers cover just the commands that
-  give one.
+  it reports no damage in a sound registry.
 - Reading the command line, choosing which animals to lock, and printing the answers. Exit codes,
   counts, histories, splits and lists of judgments are compared with a plain model.
