@@ -40,3 +40,49 @@ Each starts with sightings A, B and C, added on successive days. Worst first.
    and the first printed `Already known`, with the second in its chain. Yet `judgments A` listed the
    confirmation before the merge that it relied on. Commands run one after another never give that
    (rule 6 in NOTES.md), but it is the order in which they were typed. No count or refusal is wrong.
+
+## 2027-01-08, a second review, at b0a5d5d: no bug found
+This looked where the review above didn't, mostly with the build from `stet release`.
+- Registries named by `.`, `..`, a link or odd bytes. Values that look like options, identifiers
+  like `help` and `null`, other date formats, click letters, control characters and time zones.
+- Closed standard streams, limits on open files and file size, a copy made of hard links, and a
+  registry that has lost locks/.
+- 600 retractions sent SIGINT, SIGTERM or SIGHUP, which ended 216. Each happened whole or not at
+  all, and running it again finished it and left no temporary file.
+- The system calls of each command that saves. A file is synced before its rename, and the folder
+  before the next save or the answer.
+- 1,500 registries whose five files came from different moments, with 45,000 judgments and
+  retractions. None panicked. `count` failed in 628, and README.md's table mended all but 5, which
+  are question 2 above.
+- 1,800 sightings with 820,000 judgments among them. The slowest command took 0.6 s.
+- `judgments` while a file with a first release's difference was being corrected, 880 times on ext4
+  and tmpfs. It never left the difference out.
+- README.md's setup for a shared group gives the right modes and group, and a save keeps them.
+
+Not tried: a real power cut, commands run from separate accounts, and other file systems.
+
+### For the owner to decide
+Worst first.
+
+1. **Should staff be told never to delete a lock file?** While `same A B` is stalled just before its
+   first rename, `--wait 200ms different A B` says "gave up waiting for another command to release
+   giraffes/locks/A". Delete that file, as one might a stale lock, and then locks/B, which the next
+   try names. `different A B` now prints `Recorded`, and the stalled command then prints `Merged`.
+   A and B are one animal, the difference is gone from `judgments`, and `count` passes. Neither
+   README.md nor the message warns against this.
+2. **How should a backup be made?** README.md only says how to restore one. Of 20 copies of 5,000
+   sightings, made by `cp -a` while one reviewer merged, 6 failed `count` with "forwards to …, which
+   doesn't list it". All 20 made by `flock giraffes/records cp -a giraffes backup` passed. Also,
+   "Restore the whole folder" doesn't say to move the present one away first. Copying a backup over
+   it leaves the records that were added since, and `count` then fails in the same way if one of
+   those was merged with an older record.
+3. **Is it fast enough to undo a long run of wrong merges?** Join 1,000 sightings by `same` on the
+   first and second, the second and third, and so on. Retracting those 999 judgments oldest first,
+   as `judgments` lists them, took 203 s, and newest first took 7 s. No one command took over 1.7 s,
+   which is within what README.md says. Retracting and remaking each judgment of such an animal of
+   400, as to mend a misspelled `--by`, took 248 s, and its `history` then took 0.46 s, up from
+   under 0.01 s.
+4. **May one suspended `count` hold up everyone?** Suspend a `count`, as Ctrl-Z would, while it's
+   waiting for a merge. The merge finishes, but even an `add` of a new sighting then waits until
+   the `count` is resumed or ended. README.md says that `count` holds up everyone, but the message
+   names only giraffes/locks/, so nobody can tell from it whose command that is.
