@@ -1,5 +1,6 @@
 // These tests run the real main on a simulated machine.
 import json
+import sim
 import tasks
 import time
 import server/scenarios {
@@ -1183,5 +1184,48 @@ test "whatever fails, adding a merged record's sighting again loses no judgment"
     saved = file_of("A")
     _ = simulate(() => run_command("add A --date 2027-01-03 --place Hoanib"))
     expect file_of("A") == saved
+  })
+}
+
+// More than any command in these tests makes.
+const most_file_operations = 120
+
+// Stalls a command before one of its file operations, and lets other work go on meanwhile. If that
+// has to wait for the command, the stall ends first. The work's result is none if the command made
+// fewer operations.
+fn stalling<T>(command: Str, operation: Int, work: concurrent fn() -> T) -> (CommandResult, T?) {
+  outcomes = sim.pause_at_file_operation(operation, 50ms, () => run_command(command), _ => work())
+  expect operation < most_file_operations or outcomes.1 is none
+  outcomes
+}
+
+fn delete_locks(ids: [Str]) {
+  for id in ids { remove_file("giraffes/locks/{id}") }
+}
+
+test "deleting a stalled merge's lock files erases no difference" with scenarios {
+  with_samples(() => {
+    (merge, meanwhile) = stalling("same A B --by Uapi", each(1..=most_file_operations), () => {
+      delete_locks(["A", "B"])
+      run_command("different A B --by Ndapewa")
+    })
+
+    difference = meanwhile else return
+    expect [merge.exit_code, difference.exit_code].sorted() == [0, 1]
+    expect output_of("why A B").contains("different animals") == (difference.exit_code == 0)
+  })
+}
+
+test "deleting a stalled add's lock file loses no sighting" with scenarios {
+  with_samples(() => {
+    operation = each(1..=most_file_operations)
+    (first, meanwhile) = stalling("add G --date 2027-01-03 --place Hoanib", operation, () => {
+      delete_locks(["G"])
+      run_command("add G --date 2027-01-04 --place Purros")
+    })
+
+    second = meanwhile else return
+    expect [first.exit_code, second.exit_code].sorted() == [0, 1]
+    expect output_of("history G").contains("Purros") == (second.exit_code == 0)
   })
 }
