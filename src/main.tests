@@ -4,9 +4,10 @@ import sim
 import tasks
 import time
 import server/scenarios {
-  CommandResult, check_all_or_nothing, check_concurrent, power_loss, read_file, remove_file,
-  run_command, write_file,
+  CommandResult, check_all_or_nothing, check_concurrent, main_host, power_loss, read_file,
+  remove_file, run_command, write_file,
 }
+import ./locks
 import ./record { Record }
 import ./samples { Action, Day, Model, Sample, Step }
 
@@ -1194,7 +1195,7 @@ const most_file_operations = 120
 // has to wait for the command, the stall ends first. The work's result is none if the command made
 // fewer operations.
 fn stalling<T>(command: Str, operation: Int, work: concurrent fn() -> T) -> (CommandResult, T?) {
-  outcomes = sim.pause_at_file_operation(operation, 50ms, () => run_command(command), _ => work())
+  outcomes = sim.pause_at_file_operation(operation, 200ms, () => run_command(command), _ => work())
   expect operation < most_file_operations or outcomes.1 is none
   outcomes
 }
@@ -1227,5 +1228,93 @@ test "deleting a stalled add's lock file loses no sighting" with scenarios {
     second = meanwhile else return
     expect [first.exit_code, second.exit_code].sorted() == [0, 1]
     expect output_of("history G").contains("Purros") == (second.exit_code == 0)
+  })
+}
+
+// One of each kind of command, chosen so that most pairs meet in the tangle's animal or in E.
+table Rival   | command: Str {
+  merge       | "same F E --by Uapi"
+  rival_merge | "same E D --by Ndapewa"
+  difference  | "different E B --by Tangeni"
+  split       | "retract A C --by Tangeni"
+  correction  | "correct A --note calf"
+  redating    | "correct E --date 2027-02-01"
+  addition    | "add G --date 2027-01-03 --place Hoanib"
+  namesake    | "add G --date 2027-01-04 --place Purros"
+  added_again | "add E --date 2027-01-01 --place Hoanib"
+  history     | "history F"
+  head_count  | "count"
+}
+
+fn copy_registry(folder: Str) {
+  for sample in Sample.all {
+    write_file("{folder}/records/{sample.id}.json", file_of(sample.id))
+    write_file("{folder}/locks/{sample.id}", "")
+  }
+}
+
+fn run_each(folder: Str, commands: [Str]) -> List<CommandResult> {
+  commands.map(command => run_command("-r {folder} {command}"))
+}
+
+// Each draw stalls its first command at every so many operations.
+const stride = 8
+
+type FirstStall = Int where 1 <= it <= stride
+
+test "whichever lock files are deleted, two commands act as if one ran after the other" (
+  first: Rival,
+  second: Rival,
+  first_stall: FirstStall,
+  deleted_before: Sample?,
+  spared: Sample?,
+) with scenarios {
+  set_time_limit(120s)
+  with_a_tangle(() => {
+    reads: List<Str> = ["history", "why E B"]
+    for folder in ["in_order", "reversed"] { copy_registry(folder) }
+    in_order = run_each("in_order", [first.command, second.command] + reads)
+    var reversed = run_each("reversed", [second.command, first.command] + reads)
+    reversed.swap(0, 1)
+
+    for operation in first_stall..=most_file_operations by stride {
+      folder = "stalled{operation}"
+      copy_registry(folder)
+      if deleted_before is some(sample) { remove_file("{folder}/locks/{sample.id}") }
+      (stalled, meanwhile) = stalling("-r {folder} {first.command}", operation, () => {
+        for id in Sample.all.map(sample => sample.id) + ["G"] {
+          if spared?.id != id { remove_file("{folder}/locks/{id}") }
+        }
+
+        run_command("-r {folder} {second.command}")
+      })
+
+      outcomes = [stalled, meanwhile else break] + run_each(folder, reads)
+      expect outcomes == in_order or outcomes == reversed
+    }
+  })
+}
+
+// Holds a record's lock during the work, as a stalled command would.
+fn holding_lock<T>(id: Id, work: fn() -> T) -> T {
+  main_host().run_function(() => {
+    _held = locks.on_records("giraffes", [id], forever) catch e { panic("can't lock {id}: {e}") }
+    work()
+  })
+}
+
+// The stalled command may have seen no record G, and be about to make its lock file.
+test "a lock whose file is deleted still keeps others out, whatever else was under way"
+    with scenarios {
+  set_time_limit(120s)
+  with_samples(() => {
+    _ = stalling(Rival.addition.command, each(1..=most_file_operations), () => {
+      _ = output_of(Rival.addition.command)
+      holding_lock("G", () => {
+        delete_locks(["G"])
+        _ = tasks.sleep(1s)
+        expect run_command("--wait 20ms correct G --note calf").exit_code == 4
+      })
+    })
   })
 }
