@@ -10,7 +10,8 @@ None.
 3. No sighting is lost or shown twice, even if a command is killed or the power fails.
 4. No judgment or retraction that was reported as saved is ever erased.
 5. A judgment is refused only if standing ones contradict it, and the refusal shows their chain.
-6. Reviewers never deadlock, and commands that run at once act as if they ran one after another.
+6. Reviewers never deadlock, and commands that run at once act as if they ran one after another,
+   even if files in locks/ are deleted meanwhile.
 7. The animals, counts, histories, chains and refusals are just what the standing judgments give, as
    if the retracted ones had never been made.
 8. A retraction happens whole or not at all, even amid other commands, a kill or a power cut, and
@@ -53,4 +54,6 @@ None.
 - Putting back an old copy of a file takes back what was saved in that file since. The owner accepts
   the limits on this that README.md gives, so a merge doesn't read the whole registry, and there's
   no repair command.
+- A command that needs a deleted lock file waits until it has the registry to itself, makes the file
+  again, and keeps everyone out until it ends. Adding a new sighting doesn't wait for other animals.
 - In records/, hidden files and those that don't end in .json are ignored.

@@ -80,6 +80,13 @@ Have everyone use the same release, since an earlier one may report a later one'
 | 3 | The disk or the output failed, or the registry is damaged |
 | 4 | It gave up waiting for a lock |
 
+## When a command waits
+No lock is ever stale, since it ends with the command that holds it. Deleting files in locks/ is
+harmless at any moment, but releases nothing. The next command that needs a deleted one waits for
+all the commands under way, even those about other animals, and `--wait` applies as usual. Deleting
+the folder locks/ itself isn't covered, and nor is making files in it by hand while people work:
+either can let two commands save over each other. Never delete records/, even if a message names it.
+
 ## Restoring files
 Restore the whole folder if you can, while nobody is working. If you put back single files, run
 `count` before anything else. Other commands read only some records, so until `count` passes, they
@@ -112,7 +119,11 @@ they were first typed, so it has none to turn around: a record whose date is cor
 one as `mistyped_date`, which no answer shows. An animal's current record, which has its lock, may
 then not be the one that it goes by. `Merged: X now forwards to Y` gives the two animals' names.
 
-Commands about other animals go on meanwhile. Only `count` and a full `history` hold up everyone,
+A deleted lock file is only made again by a command that has the whole registry to itself, when
+nobody can still hold the old one. `add` makes a new sighting's without waiting for that, and its
+rename never replaces a file.
+
+Otherwise, commands about other animals go on. Only `count` and a full `history` hold up everyone,
 while they wait for the commands under way and read the registry. That takes about half a second
 for 50,000 sightings. `judgments` locks just its own animal, but reads every file too, since the
 first release listed a difference in only one of its records. So it fails if any can't be read.

@@ -12,17 +12,17 @@ import ./report { Report }
 // Every command holds its locks from the read that a save is based on until that save is done,
 // and loses nothing that it read but the details that it corrects.
 claim before Registry.save(_, held, record) {
-  registry.is_new_under(held, record)
-    or registry.is_update_under(held, record)
+  registry.is_update_under(held, record)
     or registry.is_retraction_under(held, record)
     or registry.is_correction_under(held, record)
 }
 
+claim before Registry.save_new(_, held, record) { registry.is_new_under(held, record) }
+
 // Whatever else a save changes, the record keeps the retractions that it had, and only `correct`
 // changes its sighting.
 claim before Registry.save(_, held, record) {
-  registry.is_new_under(held, record)
-    or registry.follows_what_was_read(record)
+  registry.follows_what_was_read(record)
     or (Herd.correct called and registry.is_correction_under(held, record))
 }
 
@@ -40,7 +40,9 @@ claim never uses files except [
   registry.create,
   registry.open,
   Registry.save,
+  Registry.save_new,
   Registry.settle,
+  locks.prepare,
   locks.on_records,
   locks.on_everything,
 ]

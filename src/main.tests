@@ -1318,3 +1318,28 @@ test "a lock whose file is deleted still keeps others out, whatever else was und
     })
   })
 }
+
+test "an add that gives up waiting for another names a lock, and never the record" with scenarios {
+  with_samples(() => {
+    (_, meanwhile) = stalling(Rival.addition.command, each(1..=most_file_operations), () => {
+      delete_locks(["G"])
+      run_command("--wait 20ms {Rival.addition.command}")
+    })
+
+    second = meanwhile else return
+    if second.exit_code == 0 { return }
+    lock = second.stderr.trim_prefix("giraffe: gave up waiting for another command to release ")
+    expect second.exit_code == 4
+    expect lock is "giraffes/locks/G\n" | "giraffes/locks/\n" | "giraffes/records/\n"
+  })
+}
+
+test "records whose lock files are gone are judged as usual" with scenarios {
+  with_two_rivals(() => {
+    chain = output_of("why A D")
+    delete_locks(["A", "B", "C", "D"])
+    expect run_command("--wait 2s same A D --by Tangeni")
+      == CommandResult { exit_code: 1, stdout: "Refused: {chain}" }
+    expect output_of("--wait 2s same F A --by Tangeni") == "Merged: F now forwards to B.\n"
+  })
+}

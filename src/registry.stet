@@ -107,19 +107,21 @@ pub type Addition = added | already_added | taken(by: Sighting)
 
 // Opens a record for a sighting. Adding the same one again changes nothing.
 pub fn Registry.add(self, id: Id, sighting: Sighting) -> Addition {
-  claim if succeeds { (result is :added) == (Registry.save returned _) }
-  claim before Registry.save(_, held, record) {
-    record == Record { id, sighting } and is_new_under(held, record) and not Registry.save called
+  claim never uses Registry.save
+  claim if succeeds { (result is :added) == (Registry.save_new returned true) }
+  claim before Registry.save_new(_, held, record) {
+    record == Record { id, sighting }
+      and is_new_under(held, record)
+      and not Registry.save_new called
   }
 
+  locks.prepare(@folder, id, @path_of(id), @wait)
   held = locks.on_records(@folder, [id], @wait)
-  if @find_locked(held, id) is some(record) {
-    @settle()
-    return if record.sighting == sighting { :already_added } else { :taken(record.sighting) }
-  }
+  if @find_locked(held, id) is none and @save_new(held, Record { id, sighting }) { return :added }
 
-  @save(held, Record { id, sighting })
-  :added
+  record = @load(id)
+  @settle()
+  if record.sighting == sighting { :already_added } else { :taken(record.sighting) }
 }
 
 // Changes details of the sighting that was added as `id`. Returns it as it was, and as it is now.
@@ -710,6 +712,25 @@ fn Registry.save(self, held: Locks, record: Record) {
   }
 
   io.save(@path_of(record.id), json.encode(record) + "\n")
+}
+
+// Returns false if another `add` saved the record first, as one can if its lock's file is deleted.
+fn Registry.save_new(self, held: Locks, record: Record) -> Bool {
+  proved require held.folder == @folder
+  claim if succeeds { result == (io.save_new returned _) }
+  claim never uses files except [io.save_new]
+  claim before io.save_new(path, contents, _) {
+    path == @path_of(record.id) and contents == (json.encode(record) + "\n").bytes
+  }
+
+  io.save_new(@path_of(record.id), json.encode(record) + "\n", @wait) catch e {
+    if e.reason is :exists { return false }
+
+    // People delete the file that they're told is busy, so that mustn't be the record's.
+    fail if e.reason is :busy { io.error(locks.path_of(@folder, record.id), :busy) } else { e }
+  }
+
+  true
 }
 
 fn Registry.path_of(self, id: Id) -> Path { "{@folder}/records/{id}.json" }

@@ -1,10 +1,13 @@
 #!/usr/bin/env python3
 """Runs real reviewers against real locks: held up on purpose, in a crowd, and killed midway."""
+import contextlib
 import fcntl
+import glob
 import os
 import random
 import re
 import subprocess
+import threading
 import time
 from concurrent.futures import ThreadPoolExecutor
 
@@ -104,6 +107,41 @@ def a_head_count_waits_for_merges_and_new_ones_wait_for_it():
     run("counted", "--wait", "100ms", "same", "A", "B", "--by", "Uapi", exit_code=4)
     os.close(merge_under_way)
     assert finish(count) == "2 giraffes in 2 sightings\n"
+
+
+def a_deleted_lock_is_made_again_once_the_commands_under_way_have_ended():
+    make_registry("deleted", "ABCD")
+    with open("deleted/locks/B") as lock:
+        fcntl.flock(lock, fcntl.LOCK_EX)
+        waiting = start("deleted", "same", "A", "B", "--by", "Uapi")
+        wait_until_locked("deleted/locks/A")
+        os.remove("deleted/locks/A")
+        run("deleted", "--wait", "100ms", "different", "A", "C", "--by", "Uapi", exit_code=4)
+
+        # Other animals and new sightings have locks of their own.
+        run("deleted", "same", "C", "D", "--by", "Ndapewa")
+        run("deleted", "add", "E", "--date", "2027-01-05", "--place", "Hoanib")
+    assert finish(waiting) == "Merged: B now forwards to A.\n"
+    run("deleted", "different", "A", "C", "--by", "Uapi")
+    assert os.path.exists("deleted/locks/A")
+
+
+@contextlib.contextmanager
+def deleting_lock_files():
+    is_done = threading.Event()
+
+    def delete():
+        while not is_done.wait(0.005):
+            for path in glob.glob("*/locks/*"):
+                os.remove(path)
+
+    with ThreadPoolExecutor(1) as deleter:
+        deleting = deleter.submit(delete)
+        try:
+            yield
+        finally:
+            is_done.set()
+        deleting.result()
 
 
 def animals_in(registry, ids):
@@ -238,7 +276,9 @@ a_held_lock_stops_only_its_own_animal()
 a_retraction_stops_only_its_own_animal_and_each_part_then_has_a_lock()
 a_correction_stops_only_its_own_animal_even_once_it_is_renamed()
 a_head_count_waits_for_merges_and_new_ones_wait_for_it()
-for seed in range(4):
-    a_crowd_with_kills_breaks_no_rule(seed)
-    a_crowd_that_retracts_leaves_what_the_standing_judgments_give(seed)
-    a_crowd_that_corrects_loses_no_detail(seed)
+a_deleted_lock_is_made_again_once_the_commands_under_way_have_ended()
+for seed in range(6):
+    with deleting_lock_files() if seed >= 4 else contextlib.nullcontext():
+        a_crowd_with_kills_breaks_no_rule(seed)
+        a_crowd_that_retracts_leaves_what_the_standing_judgments_give(seed)
+        a_crowd_that_corrects_loses_no_detail(seed)
