@@ -87,6 +87,19 @@ all the commands under way, even those about other animals, and `--wait` applies
 the folder locks/ itself isn't covered, and nor is making files in it by hand while people work:
 either can let two commands save over each other. Never delete records/, even if a message names it.
 
+To see who holds the registry's locks, run this, with `sudo` if reviewers have their own accounts:
+
+    lslocks --notruncate --output PID,COMMAND,PATH | grep -F "$(realpath giraffes)/"
+
+A command that's at work holds records/, and its animals' files in locks/. One that's waiting for
+the whole registry, such as `count`, holds the folder locks/. Set `PID` to the number that begins a
+line, to see whose command it is:
+
+    ps -o user,stat,args -p "$PID"
+
+A `T` under STAT means that it's suspended, as by Ctrl-Z. `kill -CONT "$PID"` resumes it, and
+`kill -KILL "$PID"` ends it, which is safe at any moment.
+
 ## Restoring files
 Restore the whole folder if you can, while nobody is working. If you put back single files, run
 `count` before anything else. Other commands read only some records, so until `count` passes, they
