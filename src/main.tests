@@ -1343,3 +1343,19 @@ test "records whose lock files are gone are judged as usual" with scenarios {
     expect output_of("--wait 2s same F A --by Tangeni") == "Merged: F now forwards to B.\n"
   })
 }
+
+fn missing(id: Str) -> CommandResult {
+  CommandResult {
+    exit_code: 3,
+    stderr: "giraffe: the registry is damaged: record {id} is missing\n",
+  }
+}
+
+test "a lost record isn't added again, or taken for an unknown one" with scenarios {
+  with_two_rivals(() => {
+    remove_file("giraffes/records/A.json")
+    expect run_command("add A --date 2027-01-03 --place Hoanib") == missing("A")
+    expect run_command("correct A --place Purros") == missing("A")
+    expect run_command("same C A --by Tangeni") == missing("A")
+  })
+}
