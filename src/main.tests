@@ -1359,3 +1359,75 @@ test "a lost record isn't added again, or taken for an unknown one" with scenari
     expect run_command("same C A --by Tangeni") == missing("A")
   })
 }
+
+fn saved_files() -> List<Text?> {
+  Sample.all.map(sample => read_file("giraffes/records/{sample.id}.json"))
+}
+
+// Each way to give a command this identifier, apart from `add`.
+fn commands_about(id: Str, other: Str) -> List<Text> {
+  var commands: List<Text> = ["correct {id} --note calf", "history {id}", "judgments {id}"]
+  for pair in ["{id} {other}", "{other} {id}"] {
+    commands.push("why {pair}")
+    for verb in ["same", "different", "retract"] { commands.push("{verb} {pair} --by Uapi") }
+  }
+
+  commands
+}
+
+test "a lost record is missing to every command if another names it, and otherwise unknown" (
+  actions: List<Action>,
+  lost: Sample,
+  other: Sample,
+) with scenarios {
+  set_time_limit(120s)
+  with_samples(() => {
+    var model = Model {}
+    for action in actions { _ = run_command(command_for_action(edit model, action)) }
+    remove_file("giraffes/records/{lost.id}.json")
+
+    files = saved_files()
+    add = "add {lost.id} --date 2027-01-0{lost.day} --place Hoanib"
+    if files.any(file => file is some(text) and text.contains("\"{lost.id}\"")) {
+      for command in commands_about(lost.id, other.id) + commands_about(lost.id, "Z") + [add] {
+        expect run_command(command) == missing(lost.id)
+      }
+
+      expect saved_files() == files
+    } else {
+      for command in commands_about(lost.id, other.id) {
+        expect run_command(command) == unknown(lost.id)
+      }
+
+      expect output_of(add) == "Added {lost.id}.\n"
+    }
+  })
+}
+
+fn unknown(id: Str) -> CommandResult {
+  CommandResult { exit_code: 2, stderr: "giraffe: there's no record {id}\n" }
+}
+
+test "an add that was cut short leaves no lost record" with scenarios {
+  set_time_limit(120s)
+  with_two_rivals(() => {
+    _ = simulate(() => run_command(Rival.addition.command))
+    if read_file("giraffes/records/G.json") is not none { return }
+    expect run_command("history G") == unknown("G")
+    expect output_of(Rival.namesake.command) == "Added G.\n"
+  })
+}
+
+test "one that's added and merged while a command looks for it isn't a lost record" with scenarios {
+  set_time_limit(120s)
+  with_samples(() => {
+    write_file("giraffes/locks/G", "")
+    command = each("history G", "why G A", Rival.addition.command)
+    (outcome, _) = stalling(command, each(1..=most_file_operations), () => {
+      _ = output_of(Rival.addition.command)
+      _ = output_of("same G A --by Uapi")
+    })
+
+    expect outcome.exit_code == 0 or outcome == unknown("G")
+  })
+}
