@@ -56,4 +56,9 @@ None.
   no repair command.
 - A command that needs a deleted lock file waits until it has the registry to itself, makes the file
   again, and keeps everyone out until it ends. Adding a new sighting doesn't wait for other animals.
+- A record is lost if its file is gone, its lock file isn't, and another record names it in any
+  field. Each command that's given its identifier says that it's missing and changes no record, even
+  if its other identifier is unknown.
+- For a lock file with no record, as after a killed `add`, a command reads the other records to see
+  whether it's lost. If it meets one that can't be read, it reports that damage and doesn't guess.
 - In records/, hidden files and those that don't end in .json are ignored.

@@ -78,13 +78,15 @@ spec fn is_locked(file: io.File) -> Bool {
 }
 
 // Makes the lock file of a record that hasn't been saved yet, without waiting for other animals.
+// Returns true if it had to, which means that there was no sign of this identifier.
 //
 // Any command but `add` sees a record before it passes the turnstile to lock it. So if the record
 // is missing while we stand there, only another `add` can hold a deleted file of this name.
-pub fn prepare(folder: Path, id: Id, record_file: Path, wait: Duration) {
+pub fn prepare(folder: Path, id: Id, record_file: Path, wait: Duration) -> Bool {
   _turnstile = enter_turnstile(folder, wait)
-  if io.exists(record_file) { return }
+  if io.exists(record_file) or io.exists(path_of(folder, id)) { return false }
   _ = io.open_to_write(path_of(folder, id), durable: false)
+  true
 }
 
 // Keeps out every other command.

@@ -1431,3 +1431,14 @@ test "one that's added and merged while a command looks for it isn't a lost reco
     expect outcome.exit_code == 0 or outcome == unknown("G")
   })
 }
+
+test "a lost record that only a link names is missing, and one that nothing names isn't"
+    with scenarios {
+  with_samples(() => {
+    _ = output_of("same A B --by Uapi")
+    for id in ["B", "F"] { remove_file("giraffes/records/{id}.json") }
+    expect run_command("add B --date 2027-01-01 --place Hoanib") == missing("B")
+    expect run_command("history F") == unknown("F")
+    expect output_of("add F --date 2027-01-09 --place Purros") == "Added F.\n"
+  })
+}

@@ -2,6 +2,8 @@
 //
 //     records/ID.json   one record, which is only ever replaced whole
 //     locks/ID          an empty file, whose flock guards the animal while ID is its current record
+//
+// A lock file with no record was left by an `add` that didn't finish, or by a record that's lost.
 import io
 import json
 import ./chain
@@ -115,9 +117,10 @@ pub fn Registry.add(self, id: Id, sighting: Sighting) -> Addition {
       and not Registry.save_new called
   }
 
-  locks.prepare(@folder, id, @path_of(id), @wait)
+  is_unused = locks.prepare(@folder, id, @path_of(id), @wait)
   held = locks.on_records(@folder, [id], @wait)
-  if @find_locked(held, id) is none and @save_new(held, Record { id, sighting }) { return :added }
+  is_new = @find_locked(held, id) is none and (is_unused or not @is_named(id))
+  if is_new and @save_new(held, Record { id, sighting }) { return :added }
 
   record = @load(id)
   @settle()
@@ -403,8 +406,7 @@ pub fn Registry.animals(self, first: Id, second: Id) -> Herd {
 pub fn Registry.animal_and_all_records(self, id: Id) -> (Herd, List<Record>) {
   turn = @take_turn(id, id)
   chain.check_links_are_explained(turn.herd)
-  names = io.list_names("{@folder}/records")
-  var others = Set.of(names.filter_map(name => Id.of(try name.strip_suffix(".json"))))
+  var others = @listed_ids()
 
   // A listing may miss a file that's being replaced, so this doesn't rely on it for the rest.
   for _, record in turn.herd.records {
@@ -414,6 +416,11 @@ pub fn Registry.animal_and_all_records(self, id: Id) -> (Herd, List<Record>) {
   others.retain(other => not turn.herd.records.has(other))
   records = turn.herd.records.values() + others.map(other => @load(other))
   (turn.herd, records)
+}
+
+fn Registry.listed_ids(self) -> Set<Id> {
+  names = io.list_names("{@folder}/records")
+  Set.of(names.filter_map(name => Id.of(try name.strip_suffix(".json"))))
 }
 
 // Reads every record as it is at one moment, while other commands wait.
@@ -484,7 +491,12 @@ type Turn { herd: Herd, held: Locks }
 
 fn Registry.take_turn(self, first: Id, second: Id) -> Turn {
   loop {
-    var ids: List<Id> = [@follow(first), @follow(second)]
+    // Both are looked up first, so that an unknown one doesn't hide that the other is lost.
+    (one, other) = (@look_up(first), @look_up(second))
+    var ids: List<Id> = [
+      @follow(one else fail NoSuchRecord { id: first }),
+      @follow(other else fail NoSuchRecord { id: second }),
+    ]
     ids.sort()
     ids.dedup()
     held = locks.on_records(@folder, ids, @wait)
@@ -495,7 +507,7 @@ fn Registry.take_turn(self, first: Id, second: Id) -> Turn {
     // stall.
     herd = @read_animals(held) else continue
     for id in [first, second] {
-      if not herd.records.has(id) and ids.has(@follow(id)) {
+      if not herd.records.has(id) and ids.has(@follow(@load(id))) {
         fail Damage { id, problem: "leads to a record that doesn't list it" }
       }
     }
@@ -557,8 +569,7 @@ spec fn agrees(whole: Herd, ends: [Id], id: Id, record: Record) -> Bool {
 // Follows forwarding links to a record that was current a moment ago. This takes no lock, so a
 // merge or a split may make that the wrong one. But it can't lead into a locked animal from
 // outside.
-fn Registry.follow(self, id: Id) -> Id {
-  var record = @find(id) else fail NoSuchRecord { id }
+fn Registry.follow(self, take record: Record) -> Id {
   while record.link is some(link) {
     target = @load(link.to)
     if not target.precedes(record) {
@@ -686,6 +697,20 @@ fn Registry.find(self, id: Id) -> Record? {
   }
 
   record
+}
+
+// Reads a record that a reviewer asked for. Returns none if it's unknown, and fails if it's lost.
+fn Registry.look_up(self, id: Id) -> Record? {
+  if @find(id) is some(record) { return record }
+
+  // It may have been added and judged since we looked, so it's only lost if it's still not there.
+  if io.exists(locks.path_of(@folder, id)) and @is_named(id) { @load(id) } else { none }
+}
+
+// This may read every record. They needn't be locked, as none names a record before it's saved.
+fn Registry.is_named(self, id: Id) -> Bool {
+  // A listing may miss a file that's being replaced just then, so this takes two.
+  @listed_ids().union(@listed_ids()).any(other => @load(other).named().has(id))
 }
 
 // A record that this doesn't find stays missing for as long as the lock is held.

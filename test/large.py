@@ -86,3 +86,14 @@ for id in moved:
 assert run("retract", "M", moved[0], "--by", "Uapi")[1:] == [
     f"Split into M (1 sighting) and {moved[0]} ({len(moved):,} sightings)."
 ]
+
+# Only a lock file with no record makes a command look through the others.
+os.remove("giraffes/records/R.json")
+run("add", "R", "--date", "2027-01-05", "--place", "Hoanib", exit_code=3)
+open("giraffes/locks/Killed", "w").close()
+run("history", "Killed", exit_code=2)
+assert run("add", "Killed", "--date", "2027-01-06", "--place", "Purros") == ["Added Killed."]
+
+# So a new sighting costs the same however many there are. It doesn't even meet a ruined file.
+open("giraffes/records/L1.json", "w").close()
+assert run("add", "New", "--date", "2027-01-06", "--place", "Purros") == ["Added New."]
