@@ -1442,3 +1442,26 @@ test "a lost record that only a link names is missing, and one that nothing name
     expect output_of("add F --date 2027-01-09 --place Purros") == "Added F.\n"
   })
 }
+
+// The reviewers of an animal's judgments and retractions, in the order that they're listed.
+fn reviewers_of(id: Str) -> List<Text> {
+  output_of("judgments {id}").words().filter_map(word => {
+    if word is "Uapi" | "Ndapewa" | "Tangeni" { copy word } else { none }
+  })
+}
+
+test "a confirmation is dated after the merge that it relied on" with scenarios {
+  with_samples(() => {
+    _ = output_of("same A B --by Uapi")
+
+    // By its tenth file operation it has begun the judgment, but holds no lock.
+    (confirmation, merge) = stalling("same A C --by Tangeni", 10, () => {
+      _ = tasks.sleep(1ms)
+      output_of("same B C --by Ndapewa")
+    })
+
+    expect merge == "Merged: C now forwards to B.\n"
+    expect confirmation.stdout.starts_with("Already known: ")
+    expect reviewers_of("A") == ["Uapi", "Ndapewa", "Tangeni"]
+  })
+}
