@@ -35,6 +35,11 @@ claim before Registry.save(_, held, record) {
     or every Registry.save(_, _, earlier) returned _ { earlier.id != record.id }
 }
 
+// A command only learns the time once it has its turn, and waits for no lock after that. So nothing
+// is dated before the judgments that it read.
+claim before Clock.now { Registry.read_animals returned some(_) }
+claim before locks.on_records { not Clock.now called }
+
 claim never uses files except [
   files.read,
   registry.create,

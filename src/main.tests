@@ -4,8 +4,8 @@ import sim
 import tasks
 import time
 import server/scenarios {
-  CommandResult, check_all_or_nothing, check_concurrent, main_host, power_loss, read_file,
-  remove_file, run_command, write_file,
+  CommandResult, check_all_or_nothing, check_concurrent, main_host, move_clock, power_loss,
+  read_file, remove_file, run_command, start_command, write_file,
 }
 import ./locks
 import ./record { Record }
@@ -1463,5 +1463,23 @@ test "a confirmation is dated after the merge that it relied on" with scenarios 
     expect merge == "Merged: C now forwards to B.\n"
     expect confirmation.stdout.starts_with("Already known: ")
     expect reviewers_of("A") == ["Uapi", "Ndapewa", "Tangeni"]
+  })
+}
+
+test "whatever waits for its turn is dated after the wait" with scenarios {
+  with_two_rivals(() => {
+    command = each("same A E", "different A E", "different B D", "retract A B", "retract A C")
+    typed_on = today()
+    waiting = holding_lock("B", () => {
+      process = start_command("{command} --by Tangeni")
+      expect process.wait_for_exit(1s) is none
+      move_clock(24h)
+      process
+    })
+
+    expect waiting.wait_for_exit(1s) == 0
+    listed = output_of("judgments A")
+    expect listed.contains("Tangeni  {today()}")
+    expect listed.count(typed_on) == 2
   })
 }
