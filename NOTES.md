@@ -40,13 +40,15 @@ None.
   ever had one, and is refused if it never did.
 - When an animal comes apart, a difference stays with the two records that it named.
 - `judgments` lists each judgment that names a record of the animal once, retracted or not. They're
-  in order of the time they were made, and then of the first identifier and the second.
+  in order of their saved times, and then of the first identifier and the second.
 - A record is the same animal as itself, so declaring it different from itself is refused.
 - Records that nobody has merged count as separate animals, so the head count falls as review goes
   on.
 - If several chains would explain a refusal, a shortest one is shown. Which one depends only on the
   standing judgments.
-- A refusal and its chain go to standard output. Judgments and retractions are dated in UTC.
+- A refusal and its chain go to standard output.
+- A judgment or a retraction is dated when it gets its turn, after any waiting, by the machine's
+  clock in UTC. A saved date never changes.
 - A merge reports damage, and changes nothing, if a record that was declared different from either
   animal is missing or unreadable, or forwards to one of the two without being listed there.
 - An animal whose standing judgments don't join just its records is reported as damaged, by every

@@ -5,7 +5,7 @@ import system
 import time
 import ./herd { Damage, Herd }
 import ./locks
-import ./record { Correction, Id, Name, Review, Sighting }
+import ./record { Correction, Id, Name, Sighting }
 import ./registry { NoRegistry, NoSuchRecord, Registry }
 import ./report { Report }
 
@@ -95,8 +95,6 @@ Seen is cli.Cli
 Details is cli.Cli
 Signature is cli.Cli { reviewer as "--by NAME" }
 
-fn Signature.review(self) -> Review { Review { reviewer: @reviewer, at: Clock.now(), note: @note } }
-
 const exit_refused: u8 = 1
 const exit_mistake: u8 = 2
 const exit_failed: u8 = 3
@@ -119,15 +117,16 @@ fn run(options: Options) -> Report {
       report.correction(id, was, now)
     }
     :same(first, second, signature) => {
-      (outcome, animals) = shared_records.merge(first, second, signature.review())
+      (outcome, animals) = shared_records.merge(first, second, signature.reviewer, signature.note)
       report.merge(animals, first, second, outcome)
     }
     :different(first, second, signature) => {
-      (outcome, animals) = shared_records.separate(first, second, signature.review())
+      (outcome, animals) =
+        shared_records.separate(first, second, signature.reviewer, signature.note)
       report.separation(animals, first, second, outcome)
     }
     :retract(first, second, signature) => {
-      (outcome, animals) = shared_records.retract(first, second, signature.review())
+      (outcome, animals) = shared_records.retract(first, second, signature.reviewer, signature.note)
       report.withdrawal(animals, first, second, outcome)
     }
     :count => report.head_count(shared_records.whole_herd())

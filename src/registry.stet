@@ -10,7 +10,7 @@ import ./chain
 import ./herd { Damage, Herd, Merge, Separation, has_id, means_same_chains, search_finds }
 import ./locks { Locks }
 import ./plan
-import ./record { Correction, Id, Judgment, Match, Record, Retraction, Review, Sighting }
+import ./record { Correction, Id, Judgment, Match, Name, Record, Retraction, Review, Sighting }
 
 // `wait` is how long to wait for any one lock.
 pub type Registry { folder: Path, wait: Duration }
@@ -105,6 +105,11 @@ spec fn has_old_link(record: Record) -> Bool {
   }
 }
 
+// The review is this reviewer's, and has a time that this command read from the clock.
+spec fn is_signed(review: Review, reviewer: Name, note: Str) -> Bool {
+  any Clock.now returned at { review == Review { reviewer, at, note } }
+}
+
 pub type Addition = added | already_added | taken(by: Sighting)
 
 // Opens a record for a sighting. Adding the same one again changes nothing.
@@ -165,7 +170,7 @@ pub fn Registry.correct(self, id: Id, correction: Correction) -> (Sighting, Sigh
 }
 
 // Declares that two records are one animal. Returns their animals as it found them, too.
-pub fn Registry.merge(self, first: Id, second: Id, review: Review) -> (Merge, Herd) {
+pub fn Registry.merge(self, first: Id, second: Id, reviewer: Name, note: Str) -> (Merge, Herd) {
   // The answer is the one that the animals give, as they were read under the locks.
   claim if succeeds {
     any Registry.read_animals returned some(herd) {
@@ -191,7 +196,7 @@ pub fn Registry.merge(self, first: Id, second: Id, review: Review) -> (Merge, He
   // have been checked.
   claim before Registry.save(_, _, record) {
     any Herd.merge(herd, one, other, by) returned _ {
-      (one, other, by) == (first, second, review) and herd.holds(record)
+      (one, other) == (first, second) and is_signed(by, reviewer, note) and herd.holds(record)
     }
   }
 
@@ -216,13 +221,15 @@ pub fn Registry.merge(self, first: Id, second: Id, review: Review) -> (Merge, He
 
   claim if succeeds and result.0 is :confirmed {
     any Registry.save(_, _, record) returned _ {
-      record.matches.has(Match { first, second, review })
+      any Clock.now returned at {
+        record.matches.has(Match { first, second, review: Review { reviewer, at, note } })
+      }
     }
   }
 
   turn = @take_turn(first, second)
   var herd = copy turn.herd
-  outcome = herd.merge(first, second, review)
+  outcome = herd.merge(first, second, Review { reviewer, at: Clock.now(), note })
 
   // A merge is checked by its result, so that making a lost judgment again mends the animal.
   chain.check_links_are_explained(if outcome is :merged(..) { herd } else { turn.herd })
@@ -243,7 +250,13 @@ pub fn Registry.merge(self, first: Id, second: Id, review: Review) -> (Merge, He
 }
 
 // Declares that two records are different animals. Returns their animals as it found them, too.
-pub fn Registry.separate(self, first: Id, second: Id, review: Review) -> (Separation, Herd) {
+pub fn Registry.separate(
+  self,
+  first: Id,
+  second: Id,
+  reviewer: Name,
+  note: Str,
+) -> (Separation, Herd) {
   // The answer is the one that the animals give, as they were read under the locks.
   claim if succeeds {
     any Registry.read_animals returned some(herd) {
@@ -268,7 +281,7 @@ pub fn Registry.separate(self, first: Id, second: Id, review: Review) -> (Separa
   // A record is only saved as this judgment left it.
   claim before Registry.save(_, _, record) {
     any Herd.separate(herd, one, other, by) returned _ {
-      (one, other, by) == (first, second, review) and herd.holds(record)
+      (one, other) == (first, second) and is_signed(by, reviewer, note) and herd.holds(record)
     }
   }
 
@@ -290,7 +303,7 @@ pub fn Registry.separate(self, first: Id, second: Id, review: Review) -> (Separa
   turn = @take_turn(first, second)
   chain.check_links_are_explained(turn.herd)
   var herd = copy turn.herd
-  outcome = herd.separate(first, second, review)
+  outcome = herd.separate(first, second, Review { reviewer, at: Clock.now(), note })
   if outcome is :separated | :confirmed {
     @save(turn.held, herd.records[second])
 
@@ -304,7 +317,13 @@ pub fn Registry.separate(self, first: Id, second: Id, review: Review) -> (Separa
 pub type Withdrawal = retracted(Judgment) | already_retracted | never_judged
 
 // Retracts the judgment that compared two identifiers. Returns their animals as it left them, too.
-pub fn Registry.retract(self, first: Id, second: Id, review: Review) -> (Withdrawal, Herd) {
+pub fn Registry.retract(
+  self,
+  first: Id,
+  second: Id,
+  reviewer: Name,
+  note: Str,
+) -> (Withdrawal, Herd) {
   // It retracts a judgment whenever the pair has one, and otherwise saves nothing.
   claim if succeeds {
     any Registry.read_animals returned some(herd) {
@@ -328,7 +347,9 @@ pub fn Registry.retract(self, first: Id, second: Id, review: Review) -> (Withdra
 
   claim if succeeds and result.0 is :retracted(judgment) {
     any Registry.save(_, _, record) returned _ {
-      record.retractions.has(Retraction { judgment, review })
+      any Clock.now returned at {
+        record.retractions.has(Retraction { judgment, review: Review { reviewer, at, note } })
+      }
     }
   }
 
@@ -353,6 +374,7 @@ pub fn Registry.retract(self, first: Id, second: Id, review: Review) -> (Withdra
   claim if succeeds { Registry.save never failed }
 
   var turn = @take_turn(first, second)
+  review = Review { reviewer, at: Clock.now(), note }
   chain.check_links_are_explained(turn.herd)
   judgment = turn.herd.judgment_of(first, second) else {
     was_retracted = @has_retraction(turn.herd.records[first], second)
@@ -490,6 +512,8 @@ fn check_none_missing(herd: Herd) {
 type Turn { herd: Herd, held: Locks }
 
 fn Registry.take_turn(self, first: Id, second: Id) -> Turn {
+  claim if succeeds { result.held.folder == @folder }
+
   loop {
     // Both are looked up first, so that an unknown one doesn't hide that the other is lost.
     (one, other) = (@look_up(first), @look_up(second))
