@@ -100,8 +100,37 @@ line, to see whose command it is:
 A `T` under STAT means that it's suspended, as by Ctrl-Z. `kill -CONT "$PID"` resumes it, and
 `kill -KILL "$PID"` ends it, which is safe at any moment.
 
+## Backing up
+This copies the registry as it is at one moment into a new folder, `backup`. People can go on
+working, and their commands wait while it copies. A plain `cp` may mix files from different moments.
+
+    mkdir backup && mkdir backup/locks &&
+      flock giraffes/locks/ flock giraffes/records/ cp -a giraffes/records/ backup/unfinished &&
+      ls giraffes/locks/ | (cd backup/locks && xargs -r touch) &&
+      sync -f backup && mv backup/unfinished backup/records &&
+      giraffe -r backup count
+
+It has worked if it prints a head count. It never overwrites a backup, so move the last one away
+first. One that was cut short isn't a registry, and can't be restored by mistake.
+
+## Restoring a backup
+This replaces the registry with the folder `backup`. All that was done since is lost, so keep a copy
+of `giraffes` if you may want it. Have everyone stop first: a command that overlaps the restore does
+no harm, but may fail to read its records. If a shared registry's folder is gone, first make it with
+`install`, as above.
+
+    giraffe -r backup count &&
+      giraffe init &&
+      flock giraffes/locks/ flock giraffes/records/ sh -c '
+        find giraffes/records/ giraffes/locks/ -mindepth 1 -delete &&
+        cp -R --no-preserve=mode backup/records backup/locks giraffes/ && sync -f giraffes' &&
+      echo "The backup is restored."
+
+If the backup fails `count`, nothing is changed. If the restore is cut short, run it again before
+anyone works, since a half-filled registry may still pass `count`.
+
 ## Restoring files
-Restore the whole folder if you can, while nobody is working. If you put back single files, run
+Restore a whole backup if you can. If you put back single files, run
 `count` before anything else. Other commands read only some records, so until `count` passes, they
 may leave out a sighting or accept a judgment that they should refuse. An old file can also bring
 back a judgment that has been retracted since, lose one that a retraction moved into it, or undo a

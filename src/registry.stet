@@ -525,6 +525,9 @@ fn Registry.take_turn(self, first: Id, second: Id) -> Turn {
     ids.dedup()
     held = locks.on_records(@folder, ids, @wait)
 
+    // A backup that was restored while we waited may not have these records.
+    if not ids.all(id => io.exists(@path_of(id))) { continue }
+
     // If either was merged elsewhere or split off before we got its lock, then we hold the wrong
     // lock. It has to be dropped first, since the right one may come earlier in the order. Each
     // time around, some other merge or retraction has finished, so the commands as a whole never
