@@ -4,6 +4,7 @@ import contextlib
 import fcntl
 import json
 import os
+import random
 import re
 import shutil
 import signal
@@ -94,7 +95,8 @@ def a_suspended_count_is_found():
 
 
 def answers(ids):
-    return run("giraffe count; giraffe history;" + "".join(f"giraffe judgments {id};" for id in ids))
+    commands = ["count", "history"] + [f"judgments {id}" for id in ids]
+    return run(";".join(f"giraffe {command}" for command in commands))
 
 
 def a_restored_backup_answers_as_the_registry_did():
@@ -173,7 +175,152 @@ def a_backup_amid_merges_and_deleted_locks_is_of_one_moment():
         finish(reviewer)
 
 
+LOST = "A lost file"
+UNLISTED = "A record that isn't listed"
+CLASH = "A merge and a difference that clash"
+UNEXPLAINED = "Merges that don't add up"
+
+
+def take_step(heading, number, **variables):
+    [functions] = commands_under("Mending")
+    return run(functions + commands_under(heading)[number], **variables)
+
+
+def mend(dates):
+    """Does what README.md's table says until `count` passes. Returns the pairs that clashed."""
+    rows = re.findall(r"^\| `(.*)`(.*) \| \[(.*)\]\(.*\) \|$", README, re.M)
+    clashes = []
+    for _ in range(50):
+        count = start("giraffe count")
+        message = count.communicate()[0].strip()
+        if count.returncode == 0:
+            return clashes
+        for words, condition, heading in rows:
+            found = re.search(re.sub(r"\b([XY])\b", r"(?P<\1>\\w+)", words) + "$", message)
+            if found and not (condition and os.path.exists(f"giraffes/records/{found['Y']}.json")):
+                break
+        else:
+            assert False, f"README.md has no row for: {message}"
+        names = found.groupdict()
+        take_step(heading, 0, **names, PLACE="Hoanib", DATE=dates.get(names.get("Y"), ""))
+        if heading == CLASH:
+            clashes.append(names)
+    assert False, f"the steps never end: {message}"
+
+
+def let_the_difference_stand(pair):
+    while "the same animal" in (chain := run('giraffe why "$X" "$Y"', **pair)):
+        first, second = re.search(r"(\w+) is the same as (\w+)", chain).groups()
+        run(f"giraffe retract {first} {second} --by Tangeni")
+    take_step(CLASH, 1, **pair)
+
+
+def record_file(id):
+    return Path(f"giraffes/records/{id}.json")
+
+
+def judge(*judgments):
+    run(";".join(f"giraffe {judgment} --by Uapi" for judgment in judgments))
+
+
+def staff_choose_which_judgment_stands(earlier, later):
+    new_registry("ABC")
+    judge(*earlier)
+    old_copy = record_file("B").read_text()
+    judge(*later)
+    record_file("B").write_text(old_copy)
+    differences = {id: json.loads(record_file(id).read_text())["differences"] for id in "ABC"}
+
+    [pair] = mend({})
+    assert "are the same animal" in run('giraffe why "$X" "$Y"', **pair)
+    let_the_difference_stand(pair)
+    run('giraffe same "$X" "$Y" --by Uapi', exit_code=1, **pair)
+    assert run("giraffe count").endswith(" in 3 sightings\n")
+    for id in "ABC":
+        assert json.loads(record_file(id).read_text())["differences"] == differences[id]
+
+
+def a_lost_record_is_entered_again_with_its_judgments():
+    new_registry("ABC")
+    judge("same A B", "different B C")
+    earlier = run("giraffe history")
+    record_file("B").unlink()
+    mend({"B": "2027-01-02"})
+    clues = sorted(take_step(LOST, 1, Y="B").splitlines())
+    assert clues == ["different B C", "same B A"]
+    judge(*clues)
+    assert run("giraffe history") == earlier
+
+
+def a_lost_current_record_gets_its_animal_back_even_if_its_date_was_corrected():
+    new_registry("ABC")
+    judge("same B A", "same C B")
+    run("giraffe correct A --date 2027-01-09")
+    earlier = answers("ABC")
+    record_file("A").unlink()
+    mend({"A": "2027-01-09"})
+    assert answers("ABC") == earlier
+
+
+def a_link_to_a_later_record_is_set_aside():
+    new_registry("ABC")
+    judge("same B A")
+    run("rm giraffes/*/A*; giraffe add A --date 2027-01-09 --place Hoanib")
+    mend({})
+    [match] = json.loads(Path("B.merges").read_text())["matches"]
+    judge(f"same {match['first']} {match['second']}")
+    assert run("giraffe count") == "2 giraffes in 3 sightings\n"
+
+
+def text_of_all_files():
+    return "".join(path.read_text() for path in Path().rglob("*") if path.is_file())
+
+
+def any_lost_or_old_files_are_mended(seed):
+    chance, ids = random.Random(seed), "ABCDEF"
+    new_registry(ids)
+    copies = {id: [] for id in ids}
+    for number in range(40):
+        verb = chance.choice(["same"] * 3 + ["different"] * 2 + ["retract"] * 5)
+        first, second = chance.sample(ids, 2)
+        run(f"giraffe {verb} {first} {second} --by R{number} || [ $? = 1 ]")
+        for id in ids:
+            copies[id].append(record_file(id).read_text())
+
+    for id in chance.sample(ids, chance.randint(1, 3)):
+        if chance.random() < 0.3:
+            record_file(id).unlink()
+        else:
+            record_file(id).write_text(chance.choice(copies[id]))
+
+    # Each judgment has its own reviewer. None may vanish, though some are set aside in other files.
+    def reviewers():
+        return set(re.findall(r'"R\d+"', text_of_all_files()))
+
+    left = reviewers()
+
+    # Nothing shows the loss of a record that no file names.
+    named = text_of_all_files()
+    dates = {id: f"2027-01-{day:02}" for day, id in enumerate(ids, 1) if f'"{id}"' in named}
+    clashes = mend(dates)
+    for pair in clashes:
+        let_the_difference_stand(pair)
+    for pair in clashes:
+        run('giraffe same "$X" "$Y" --by Uapi', exit_code=1, **pair)
+    assert reviewers() == left, seed
+    shown = re.findall(r"^  (\S+)  (\w)  Hoanib$", run("giraffe history"), re.M)
+    assert sorted(shown) == [(date, id) for id, date in dates.items()], seed
+    answers(dates.keys())
+
+
 a_suspended_count_is_found()
 a_restored_backup_answers_as_the_registry_did()
 a_command_that_waits_through_a_restore_sees_only_the_backup()
 a_backup_amid_merges_and_deleted_locks_is_of_one_moment()
+staff_choose_which_judgment_stands(["same B A", "different B C"], ["retract B C", "same A C"])
+staff_choose_which_judgment_stands(["same B A"], ["retract A B", "different A B"])
+a_lost_record_is_entered_again_with_its_judgments()
+a_lost_current_record_gets_its_animal_back_even_if_its_date_was_corrected()
+a_link_to_a_later_record_is_set_aside()
+for seed in range(int(os.environ.get("SEEDS", 30))):
+    any_lost_or_old_files_are_mended(seed)
