@@ -19,6 +19,8 @@ None.
 9. After a correction, every answer is the one that typing the sighting correctly in the first place
    would have given.
 10. A correction changes no other sighting, and no judgment or retraction.
+11. A sound registry is never reported as damaged.
+12. README.md's steps for backing up, restoring and mending work as written.
 
 ## Other rules
 - Each sighting opens one record. Every answer names an animal by its earliest sighting, after a

@@ -129,18 +129,89 @@ no harm, but may fail to read its records. If a shared registry's folder is gone
 If the backup fails `count`, nothing is changed. If the restore is cut short, run it again before
 anyone works, since a half-filled registry may still pass `count`.
 
-## Restoring files
-Restore a whole backup if you can. If you put back single files, run
-`count` before anything else. Other commands read only some records, so until `count` passes, they
-may leave out a sighting or accept a judgment that they should refuse. An old file can also bring
-back a judgment that has been retracted since, lose one that a retraction moved into it, or undo a
-correction of its sighting.
+## Mending
+Restore a whole backup if you can. If you put back single files, run `count` before anything else.
+Other commands read only some records, so until `count` passes, they may leave out a sighting or
+accept a judgment that they should refuse. Even once it passes, an old file may have brought back a
+retracted judgment, lost a later one, or undone a correction of its sighting.
 
-| If `count` says that a record | Then |
+There's no repair command. To mend a registry, have everyone stop, and keep a copy of it. Then paste
+these two functions into your shell, in the folder that has `giraffes`. The steps need `jq`.
+
+    all_records() { find giraffes/records/ -name '[!.]*.json' -exec cat {} +; }
+    edit_record() {
+      file=giraffes/records/$1.json && shift &&
+        jq -c "$@" "$file" > "$file~" && sync "$file~" && mv "$file~" "$file"
+    }
+
+Run `count`, and find its message below. Set `X` and `Y` to the identifiers in it, as in
+`export X=B Y=C`, and take that row's step. It reports one fault at a time, so repeat that until it
+passes. Every sighting that still has a file is kept.
+
+| If `count` says | See |
 |-|-|
-| is missing | Put its file back. Adding it again wouldn't bring back its judgments |
-| was merged by a judgment about another animal | Make the judgment that the old file lost again, or do as below |
-| forwards to one that doesn't list it, or isn't joined to it | Cut the `link` and `matches` fields out of its file. Once `count` passes, make the judgments that they showed again |
+| `record Y is missing` | [A lost file](#a-lost-file) |
+| `record X forwards to Y, which isn't an earlier record`, and Y's file is gone | [A lost file](#a-lost-file) |
+| `record X forwards to Y, which isn't an earlier record` | [Merges that don't add up](#merges-that-dont-add-up) |
+| `record X forwards to Y, which doesn't list it` | [A record that isn't listed](#a-record-that-isnt-listed) |
+| `record X is merged with Y, which was declared different` | [A merge and a difference that clash](#a-merge-and-a-difference-that-clash) |
+| `record X was merged by a judgment about Y, another animal` | [Merges that don't add up](#merges-that-dont-add-up) |
+| `record X isn't joined to Y by the saved judgments` | [Merges that don't add up](#merges-that-dont-add-up) |
+
+If a record can't be read, or has the contents of another, move its file out of records/ and treat
+it as lost. Move out any file whose name isn't an identifier, too.
+
+### A lost file
+While another record names a lost one, every command that's given its identifier, even `add`, says
+that it's missing. That relies on its file in locks/. If that's gone too, they take it for an
+unknown identifier, and `add` opens a new record with none of its judgments.
+
+Put the file back if you have a copy. If not, set `DATE` and `PLACE` from the field notes, and enter
+the sighting again, with any `--note`. The first date lets any record forward to it, and no answer
+shows that one once it's corrected.
+
+    rm -f "giraffes/locks/$Y" &&
+      giraffe add "$Y" --date 0000-01-01 --place "$PLACE" &&
+      giraffe correct "$Y" --date "$DATE"
+
+The judgments and retractions that were saved in the file are lost. This lists the judgments that
+the other files hint at, though some of those may have been retracted, or never finished:
+
+    all_records | jq -r '
+      (select(.absorbed[]? == env.Y) | "same \(env.Y) \(.id)"),
+      (select(.opposed_by[]? == env.Y) | "different \(env.Y) \(.id)")'
+
+Go on with `count`. Before anyone else works, have a reviewer make the right ones again.
+
+### A record that isn't listed
+This lists in Y all the records that forward to it, and changes no judgment:
+
+    all_records | edit_record "$Y" --slurpfile all /dev/stdin '
+      .absorbed = (.absorbed + [$all[] | select(.link.to == env.Y) | .id] | unique)'
+
+### A merge and a difference that clash
+An old file has brought back a difference or a merge that was retracted. Whichever it was, begin by
+setting the difference aside in a file:
+
+    jq -ce '.differences[env.Y] // empty' "giraffes/records/$X.json" >> "$X+$Y.difference" &&
+      edit_record "$X" 'del(.differences[env.Y])'
+
+Once `count` passes, choose. That file has who declared the difference, and `giraffe why "$X" "$Y"`
+shows the merges. If the merges are right, you're done. If the difference is, `retract` a wrong
+merge that `why` shows, and repeat that until the two are no longer the same animal. Then put the
+difference back, with its own reviewer, date and note:
+
+    giraffe different "$X" "$Y" --by mending &&
+      edit_record "$X" --slurpfile saved "$X+$Y.difference" '.differences[env.Y] = $saved[-1]'
+
+### Merges that don't add up
+A lost or old file has taken with it a merge that others relied on. If you know which, try making it
+again with `same`. Otherwise, set X's merges aside in a file:
+
+    jq '{link, matches}' "giraffes/records/$X.json" >> "$X.merges" &&
+      edit_record "$X" 'del(.link, .matches)'
+
+Once `count` passes, run `same` on each `first` and `second` in that file that are really one animal.
 
 ## How it works
 Each record is a JSON file. A merge follows the links from both identifiers, and takes an `flock` on
