@@ -240,6 +240,8 @@ Otherwise, commands about other animals go on. Only `count` and a full `history`
 while they wait for the commands under way and read the registry. That takes about half a second
 for 50,000 sightings. `judgments` locks just its own animal, but reads every file too, since the
 first release listed a difference in only one of its records. So it fails if any can't be read.
+A command also reads them if it's given an identifier that has a lock file but no record, to tell a
+lost record from an `add` that was killed. A new identifier has neither, so adding it reads none.
 
 ## What's proved and what's tested
 The proofs are about what a command works out and saves. They assume that the registry is undamaged,
@@ -271,7 +273,8 @@ and the printed text are only tested.
   based on until its last save.
 - No save drops a retraction, and only `correct` changes a sighting. Only `retract` changes a link
   that's already there, or takes a standing judgment out of a record.
-- A file that can't be read is never taken for a missing one.
+- A file that can't be read is never taken for a missing one, and `add` never replaces a record.
+- A judgment or a retraction is dated after its command has locked and read its animals.
 - A judgment that's refused, repeats its pair's standing one or names one record twice saves
   nothing. Any other is saved before it's reported. A `retract` that finds no standing judgment
   saves nothing.
@@ -307,6 +310,10 @@ and the printed text are only tested.
 - That the locks really keep others out and never deadlock, and that `count` and a full `history`
   hold theirs. Pairs of commands are interleaved at each file operation, three race in simulation,
   and eight real processes race while some are killed.
+- That deleting lock files is harmless, with drawn pairs of commands and among the real processes.
+- That every command reports a lost record which another names, after drawn judgments.
+- The commands on this page for finding a lock's holder, backing up, restoring and mending, which
+  test/readme.py runs as they're written. It mends drawn registries with lost and old files.
 - That no sighting, judgment, retraction or correction is lost or doubled by a crash, even one in
   `init`. A kill, a power cut and a failing disk are simulated at each file operation.
 - That every answer after a correction is the one that typing it correctly would have given. Drawn
