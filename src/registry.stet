@@ -305,6 +305,7 @@ pub fn Registry.separate(
   var herd = copy turn.herd
   outcome = herd.separate(first, second, Review { reviewer, at: Clock.now(), note })
   if outcome is :separated | :confirmed {
+    prove herd.records[first].id == first and herd.records[first].differences.has(second)
     @save(turn.held, herd.records[second])
 
     // As in a merge, it's the last rename that makes the judgment.
