@@ -1,11 +1,13 @@
 // These tests run the real main on a simulated machine.
+import io
 import json
 import sim
+import system { Disk }
 import tasks
 import time
 import server/scenarios {
-  CommandResult, check_all_or_nothing, check_concurrent, main_host, move_clock, power_loss,
-  read_file, remove_file, run_command, start_command, write_file,
+  CommandResult, HostProcess, check_all_or_nothing, check_concurrent, main_host, move_clock,
+  power_loss, read_file, remove_file, run_command, start_command, write_file,
 }
 import ./locks
 import ./record { Record }
@@ -1481,5 +1483,33 @@ test "whatever waits for its turn is dated after the wait" with scenarios {
     listed = output_of("judgments A")
     expect listed.contains("Tangeni  {today()}")
     expect listed.count(typed_on) == 2
+  })
+}
+
+// An add that was overtaken after its lock file was deleted still begins a save, which is then
+// refused. This plays one that's stalled there, for as long as the work takes.
+fn amid_a_doomed_save(id: Str, work: fn()) {
+  main_host().run_function(() => {
+    records = io.Folder.open_to_edit("giraffes/records") catch e { panic("{e}") }
+    :ok(_draft) = Disk.draft(records.handle, "{id}.json", :nothing, none) else panic("no draft")
+    work()
+  })
+}
+
+test "a command waits as usual for an overtaken add that's still trying to save" with scenarios {
+  with_samples(() => {
+    var waiting = List<HostProcess>()
+    amid_a_doomed_save("A", () => {
+      expect run_command("--wait 20ms correct A --note bull") == CommandResult {
+        exit_code: 4,
+        stderr: "giraffe: gave up waiting for another command to release giraffes/locks/A\n",
+      }
+
+      waiting.push(start_command("correct A --note calf"))
+      expect waiting[0].wait_for_exit(1s) is none
+    })
+
+    expect waiting[0].wait_for_exit(1s) == 0
+    expect output_of("history A").contains("calf")
   })
 }
