@@ -741,7 +741,7 @@ fn Registry.is_named(self, id: Id) -> Bool {
   @listed_ids().union(@listed_ids()).any(other => @load(other).named().has(id))
 }
 
-// A record that this doesn't find stays missing for as long as the lock is held.
+// A record that this doesn't find stays missing while the lock is held, unless that's deleted.
 fn Registry.find_locked(self, held: Locks, id: Id) -> Record? {
   proved require held.ids.has(id)
   claim if succeeds and result is none { Registry.find(id: id) returned none }
@@ -764,7 +764,17 @@ fn Registry.save(self, held: Locks, record: Record) {
     path == @path_of(record.id) and contents == (json.encode(record) + "\n").bytes and durable
   }
 
-  io.save(@path_of(record.id), json.encode(record) + "\n")
+  began = Clock.monotonic()
+  loop {
+    io.save(@path_of(record.id), json.encode(record) + "\n") catch io.Error { reason: :busy, .. } {
+      // An `add` whose lock file was deleted has yet to find that the record is there.
+      if Clock.monotonic() - began >= @wait { fail @busy(record.id) }
+      _ = Timer.sleep(5ms)  // `tasks.sleep` would bring in the whole runtime for tasks.
+      continue
+    }
+
+    return
+  }
 }
 
 // Returns false if another `add` saved the record first, as one can if its lock's file is deleted.
@@ -778,12 +788,13 @@ fn Registry.save_new(self, held: Locks, record: Record) -> Bool {
 
   io.save_new(@path_of(record.id), json.encode(record) + "\n", @wait) catch e {
     if e.reason is :exists { return false }
-
-    // People delete the file that they're told is busy, so that mustn't be the record's.
-    fail if e.reason is :busy { io.error(locks.path_of(@folder, record.id), :busy) } else { e }
+    fail if e.reason is :busy { @busy(record.id) } else { e }
   }
 
   true
 }
+
+// People delete the file that they're told is busy, so that mustn't be the record's.
+fn Registry.busy(self, id: Id) -> io.Error { io.error(locks.path_of(@folder, id), :busy) }
 
 fn Registry.path_of(self, id: Id) -> Path { "{@folder}/records/{id}.json" }
