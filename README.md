@@ -31,6 +31,9 @@ Build it with `stet release -o out/giraffe`, and put out/ on your PATH. It runs 
       2026-11-02  Twiga  Hoanib river
       2026-12-19  G52    Purros
 
+Records that nobody has merged count as separate animals, so the head count falls as review goes on.
+A judgment carries the day that it's made, in UTC, so you'll see today's date for 2027-01-07.
+
 `history` alone lists every animal, and `why G52 G17` shows a chain without making a judgment. A
 retired identifier works wherever a current one does. After a crash or a failure, run the command
 again: nothing is done twice, and there's nothing to repair.
@@ -233,15 +236,16 @@ one as `mistyped_date`, which no answer shows. An animal's current record, which
 then not be the one that it goes by. `Merged: X now forwards to Y` gives the two animals' names.
 
 A deleted lock file is only made again by a command that has the whole registry to itself, when
-nobody can still hold the old one. `add` makes a new sighting's without waiting for that, and its
-rename never replaces a file.
+nobody can still hold the old one. That command keeps everyone out until it ends. `add` makes a new
+sighting's without waiting for other animals, and its rename never replaces a file.
 
 Otherwise, commands about other animals go on. Only `count` and a full `history` hold up everyone,
 while they wait for the commands under way and read the registry. That takes about half a second
 for 50,000 sightings. `judgments` locks just its own animal, but reads every file too, since the
 first release listed a difference in only one of its records. So it fails if any can't be read.
 A command also reads them if it's given an identifier that has a lock file but no record, to tell a
-lost record from an `add` that was killed. A new identifier has neither, so adding it reads none.
+lost record from an `add` that was killed. If it meets a file that can't be read, it reports that
+damage and doesn't guess. A new identifier has no lock file, so adding it reads none.
 
 ## What's proved and what's tested
 The proofs are about what a command works out and saves. They assume that the registry is undamaged,
