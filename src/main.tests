@@ -47,6 +47,14 @@ test "a registry has to be made first, and making it again loses nothing" with s
   })
 }
 
+test "--registry names another folder" with scenarios {
+  scenarios.run(main, autostart: false, () => {
+    expect output_of("--registry west init") == "The registry is ready.\n"
+    expect output_of("--registry west count") == "0 giraffes in 0 sightings\n"
+    expect run_command("count").exit_code == 2
+  })
+}
+
 test "a sighting is neither added twice nor overwritten" with scenarios {
   with_samples(() => {
     expect output_of("add A --date 2027-01-03 --place Hoanib") == "A was already added.\n"
@@ -483,6 +491,67 @@ test "a corrected date renames an animal in every answer, and changes no other f
         2026-12-02  Twiga  Hoanib river
 
       """
+  })
+}
+
+// A registry's files in today's format, spelled out so that a change to that format shows here.
+// G52 is the same as Twiga and different from G17, and an editor has left a copy of G60.
+fn with_files_of_today(scene: fn()) {
+  scenarios.run(main, autostart: false, () => {
+    for (id, fields) in [
+      (
+        "Twiga",
+        `"id":"Twiga","sighting":{"date":"2026-11-02","place":"Hoanib river","note":""},`
+          + `"absorbed":["G52"],"matches":[],"differences":{},"opposed_by":[]`,
+      ),
+      (
+        "G17",
+        `"id":"G17","sighting":{"date":"2026-11-20","place":"Hoanib river","note":""},`
+          + `"absorbed":[],"matches":[],"differences":{},"opposed_by":["G52"]`,
+      ),
+      (
+        "G52",
+        `"id":"G52","sighting":{"date":"2026-12-19","place":"Purros","note":""},`
+          + `"link":{"to":"Twiga"},"absorbed":[],"matches":[{"first":"G52","second":"Twiga",`
+          + `"review":{"reviewer":"Ndapewa","at":"2026-12-22T08:00:00Z",`
+          + `"note":"star on the neck"}}],"differences":{"G17":`
+          + `{"reviewer":"Uapi","at":"2026-12-21T08:00:00Z","note":"bull and cow"}},`
+          + `"opposed_by":[]`,
+      ),
+      (
+        "G60",
+        `"id":"G60","sighting":{"date":"2026-12-20","place":"Purros","note":""},`
+          + `"absorbed":[],"matches":[],"differences":{},"opposed_by":[]`,
+      ),
+    ] {
+      contents = `{"stet_version":2,` + fields + `,"retractions":[],"retracted_in":[]}`
+      write_file("giraffes/records/{id}.json", contents + "\n")
+      write_file("giraffes/locks/{id}", "")
+    }
+
+    write_file("giraffes/records/G60.json~", file_of("G60"))
+    scene()
+  })
+}
+
+test "files in today's format are counted, explained, judged and added again" with scenarios {
+  with_files_of_today(() => {
+    expect output_of("count") == "3 giraffes in 4 sightings\n"
+    expect output_of("why G17 Twiga") == """
+      G17 and Twiga are different animals.
+        G17 is different from G52  Uapi     2026-12-21  bull and cow
+        G52 is the same as Twiga   Ndapewa  2026-12-22  star on the neck
+
+      """
+    expect run_command("different Twiga G52 --by Tangeni") == CommandResult {
+      exit_code: 1,
+      stdout: "Refused: Twiga and G52 are the same animal.\n"
+        + "  Twiga is the same as G52  Ndapewa  2026-12-22  star on the neck\n",
+    }
+
+    expect output_of("different G60 G52 --by Tangeni")
+      == "Recorded: G60 and G52 are different animals.\n"
+    expect output_of("add G52 --date 2026-12-19 --place Purros") == "G52 was already added.\n"
   })
 }
 
