@@ -1,0 +1,105 @@
+// Reading, listing and saving the files in records/.
+part of registry
+
+fn Registry.find(self, id: Id) -> Record? {
+  // A file that can't be read is never taken for one that isn't there.
+  claim if succeeds and result is none {
+    any io.read(path, _) failed io.Error { reason: :missing, .. } { path == @path_of(id) }
+  }
+
+  saved = io.read(@path_of(id)) catch io.Error { reason: :missing, .. } { return none }
+  record = json.decode_saved<Record>(saved) catch e {
+    fail Damage { id, problem: "can't be read: {e}" }
+  }
+
+  if record.id != id {
+    fail Damage { id, problem: "has the contents of record {record.id}" }
+  }
+
+  record
+}
+
+// Reads a record that a reviewer asked for. Returns none if it's unknown, and fails if it's lost.
+fn Registry.look_up(self, id: Id) -> Record? {
+  if @find(id) is some(record) { return record }
+
+  // It may have been added and judged since we looked, so it's only lost if it's still not there.
+  if io.exists(locks.path_of(@folder, id)) and @is_named(id) { @load(id) } else { none }
+}
+
+// This may read every record. They needn't be locked, as none names a record before it's saved.
+fn Registry.is_named(self, id: Id) -> Bool {
+  // A listing may miss a file that's being replaced just then, so this takes two.
+  @listed_ids().union(@listed_ids()).any(other => @load(other).named().has(id))
+}
+
+// A record that this doesn't find stays missing while the lock is held, unless that's deleted.
+fn Registry.find_locked(self, held: Locks, id: Id) -> Record? {
+  proved require held.ids.has(id)
+  claim if succeeds and result is none { Registry.find(id: id) returned none }
+
+  @find(id)
+}
+
+// Reads a record that's known to have existed. No command removes one.
+fn Registry.load(self, id: Id) -> Record {
+  claim if succeeds { result.id == id }
+
+  @find(id) else fail Damage { id, problem: "is missing" }
+}
+
+fn Registry.listed_ids(self) -> Set<Id> {
+  names = io.list_names("{@folder}/records")
+  Set.of(names.filter_map(name => Id.of(try name.strip_suffix(".json"))))
+}
+
+// This borrows the locks, so that they can't be dropped before the save is done.
+fn Registry.save(self, held: Locks, record: Record) {
+  proved require held.folder == @folder
+  claim if succeeds { io.save returned _ }
+  claim before io.save(path, contents, durable) {
+    path == @path_of(record.id) and contents == (json.encode(record) + "\n").bytes and durable
+  }
+
+  began = Clock.monotonic()
+  loop {
+    io.save(@path_of(record.id), json.encode(record) + "\n") catch io.Error { reason: :busy, .. } {
+      // An `add` whose lock file was deleted has yet to find that the record is there.
+      if Clock.monotonic() - began >= @wait { fail @busy(record.id) }
+      _ = Timer.sleep(5ms)  // `tasks.sleep` would bring in the whole runtime for tasks.
+      continue
+    }
+
+    return
+  }
+}
+
+// Returns false if another `add` saved the record first, as one can if its lock's file is deleted.
+fn Registry.save_new(self, held: Locks, record: Record) -> Bool {
+  proved require held.folder == @folder
+  claim if succeeds { result == (io.save_new returned _) }
+  claim never uses files except [io.save_new]
+  claim before io.save_new(path, contents, _) {
+    path == @path_of(record.id) and contents == (json.encode(record) + "\n").bytes
+  }
+
+  io.save_new(@path_of(record.id), json.encode(record) + "\n", @wait) catch e {
+    if e.reason is :exists { return false }
+    fail if e.reason is :busy { @busy(record.id) } else { e }
+  }
+
+  true
+}
+
+// People delete the file that they're told is busy, so that mustn't be the record's.
+fn Registry.busy(self, id: Id) -> io.Error { io.error(locks.path_of(@folder, id), :busy) }
+
+// A command that was killed may have left a save that can be read, but that a power cut would undo.
+// This makes it durable, before anything is built on it or shown.
+fn Registry.settle(self) {
+  claim never uses files except [io.sync]
+
+  io.sync("{@folder}/records")
+}
+
+fn Registry.path_of(self, id: Id) -> Path { "{@folder}/records/{id}.json" }

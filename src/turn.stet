@@ -1,0 +1,145 @@
+// How a command locks one or two animals, and reads them whole.
+part of registry
+
+// One or two animals, which no other command can change until this is dropped.
+type Turn { herd: Herd, held: Locks }
+
+fn Registry.take_turn(self, first: Id, second: Id) -> Turn {
+  claim if succeeds { result.held.folder == @folder }
+
+  loop {
+    // Both are looked up first, so that an unknown one doesn't hide that the other is lost.
+    (one, other) = (@look_up(first), @look_up(second))
+    var ids: List<Id> = [
+      @follow(one else fail NoSuchRecord { id: first }),
+      @follow(other else fail NoSuchRecord { id: second }),
+    ]
+    ids.sort()
+    ids.dedup()
+    held = locks.on_records(@folder, ids, @wait)
+
+    // A backup that was restored while we waited may not have these records.
+    if not ids.all(id => io.exists(@path_of(id))) { continue }
+
+    // If either was merged elsewhere or split off before we got its lock, then we hold the wrong
+    // lock. It has to be dropped first, since the right one may come earlier in the order. Each
+    // time around, some other merge or retraction has finished, so the commands as a whole never
+    // stall.
+    herd = @read_animals(held) else continue
+    for id in [first, second] {
+      if not herd.records.has(id) and ids.has(@follow(@load(id))) {
+        fail Damage { id, problem: "leads to a record that doesn't list it" }
+      }
+    }
+
+    ends = [herd.current.get(first) else continue, herd.current.get(second) else continue]
+    if ids.all(id => ends.has(id)) { return Turn { herd, held } }
+  }
+}
+
+// Reads the animals of the locked records, or returns none if one of those is no longer current.
+fn Registry.read_animals(self, held: Locks) -> Herd? {
+  claim never uses files except [files.read, Registry.settle]
+  claim every whole: Herd {
+    if succeeds and result is some(herd) and reads_agree(whole, held.ids) {
+      herd.is_part_of(whole, held.ids)
+    }
+  }
+
+  currents = held.ids.map(id => @load(id))
+  if currents.any(record => record.link is not none) { return none }
+
+  @settle()
+  prove every whole: Herd {
+    if reads_agree(whole, held.ids) { are_members(whole, held.ids, currents) }
+  }
+
+  found = @with_absorbed(held, currents)
+  prove every whole: Herd {
+    if are_members(whole, held.ids, found) and is_searched(whole, found, []) {
+      every id, _ in whole.records {
+        if whole.leads_to(id, held.ids) { has_id(found, id) }
+      }
+    }
+  } by {
+    prove every id, _ in whole.records {
+      if whole.leads_to(id, held.ids) { has_id(found, id) }
+    } by {
+      search_finds(whole, held.ids, found, id)
+    }
+  }
+
+  Herd.of(found)
+}
+
+// Follows forwarding links to a record that was current a moment ago. This takes no lock, so a
+// merge or a split may make that the wrong one. But it can't lead into a locked animal from
+// outside.
+fn Registry.follow(self, take record: Record) -> Id {
+  while record.link is some(link) {
+    target = @load(link.to)
+    if not target.precedes(record) {
+      fail Damage { id: record.id, problem: "forwards to {link.to}, which isn't an earlier record" }
+    }
+
+    record = target
+  }
+
+  record.id
+}
+
+// Adds every record that forwards to one of these, directly or not.
+fn Registry.with_absorbed(self, held: Locks, currents: [Record]) -> List<Record> {
+  claim every whole: Herd {
+    if succeeds and reads_agree(whole, held.ids) and are_members(whole, held.ids, currents) {
+      are_members(whole, held.ids, result) and is_searched(whole, result, [])
+    }
+  }
+
+  claim if succeeds {
+    every record in currents { has_id(result, record.id) }
+  }
+
+  var found = List<Record>(), waiting = copy currents
+  while waiting.pop() is some(record) {
+    invariant every first in currents { has_id(found, first.id) or has_id(waiting, first.id) }
+    invariant every whole: Herd {
+      if reads_agree(whole, held.ids) and are_members(whole, held.ids, currents) {
+        are_members(whole, held.ids, found)
+          and are_members(whole, held.ids, waiting)
+          and is_searched(whole, found, waiting)
+      }
+    }
+
+    waiting.append(@forwarding_to(held, record))
+    found.push(record)
+  }
+
+  found
+}
+
+// Reads the records that forward straight to this one.
+fn Registry.forwarding_to(self, held: Locks, record: Record) -> List<Record> {
+  claim every whole: Herd {
+    if succeeds and reads_agree(whole, held.ids) and whole.leads_to(record.id, held.ids) {
+      are_members(whole, held.ids, result)
+        and every id in record.absorbed { has_id(result, id) or not whole.forwards(id, record.id) }
+    }
+  }
+
+  var found = List<Record>()
+  for id in record.absorbed {
+    invariant every whole: Herd {
+      if reads_agree(whole, held.ids) and whole.leads_to(record.id, held.ids) {
+        are_members(whole, held.ids, found) and every other in record.absorbed {
+          _rest.has(other) or has_id(found, other) or not whole.forwards(other, record.id)
+        }
+      }
+    }
+
+    listed = @load(id)
+    if listed.link is some(link) and link.to == record.id { found.push(listed) }
+  }
+
+  found
+}
