@@ -52,7 +52,6 @@ pub fn Registry.correct(self, id: Id, correction: Correction) -> (Sighting, Sigh
   }
 
   var turn = @take_turn(id, id)
-  chain.check_links_are_explained(turn.herd)
   was = copy turn.herd.records[id].sighting
   turn.herd.correct(id, correction)
   record = turn.herd.records[id]
@@ -118,11 +117,11 @@ pub fn Registry.merge(self, first: Id, second: Id, reviewer: Name, note: Str) ->
     }
   }
 
-  turn = @take_turn(first, second)
+  // Unlike any other command, a merge is checked by its result, so that making a lost judgment
+  // again mends the animal.
+  turn = @take_unchecked_turn(first, second)
   var herd = copy turn.herd
   outcome = herd.merge(first, second, Review { reviewer, at: Clock.now(), note })
-
-  // A merge is checked by its result, so that making a lost judgment again mends the animal.
   chain.check_links_are_explained(if outcome is :merged(..) { herd } else { turn.herd })
   match outcome {
     :merged(kept, retired) => {
@@ -192,7 +191,6 @@ pub fn Registry.separate(
   }
 
   turn = @take_turn(first, second)
-  chain.check_links_are_explained(turn.herd)
   var herd = copy turn.herd
   outcome = herd.separate(first, second, Review { reviewer, at: Clock.now(), note })
   if outcome is :separated | :confirmed {
@@ -267,7 +265,6 @@ pub fn Registry.retract(
 
   var turn = @take_turn(first, second)
   review = Review { reviewer, at: Clock.now(), note }
-  chain.check_links_are_explained(turn.herd)
   judgment = turn.herd.judgment_of(first, second) else {
     was_retracted = @has_retraction(turn.herd.records[first], second)
     return (if was_retracted { :already_retracted } else { :never_judged }, turn.herd)

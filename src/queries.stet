@@ -2,18 +2,13 @@
 part of registry
 
 // Reads the animals of two records as they are at one moment.
-pub fn Registry.animals(self, first: Id, second: Id) -> Herd {
-  turn = @take_turn(first, second)
-  chain.check_links_are_explained(turn.herd)
-  turn.herd
-}
+pub fn Registry.animals(self, first: Id, second: Id) -> Herd { @take_turn(first, second).herd }
 
 // Reads a record's animal, and every record that may hold a judgment about it. That's all of them,
 // since the first release didn't list a difference in its second record. Other animals needn't be
 // locked, since only our lock's holder can change what they say about ours.
 pub fn Registry.animal_and_all_records(self, id: Id) -> (Herd, List<Record>) {
   turn = @take_turn(id, id)
-  chain.check_links_are_explained(turn.herd)
   var others = @listed_ids()
 
   // A listing may miss a file that's being replaced, so this doesn't rely on it for the rest.

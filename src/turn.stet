@@ -4,7 +4,17 @@ part of registry
 // One or two animals, which no other command can change until this is dropped.
 type Turn { herd: Herd, held: Locks }
 
+// Locks and reads the animals of two records, and fails if their judgments don't join them.
 fn Registry.take_turn(self, first: Id, second: Id) -> Turn {
+  claim if succeeds { result.held.folder == @folder }
+
+  turn = @take_unchecked_turn(first, second)
+  chain.check_links_are_explained(turn.herd)
+  turn
+}
+
+// Only a merge takes its turn this way, since it may mend what `take_turn` would report.
+fn Registry.take_unchecked_turn(self, first: Id, second: Id) -> Turn {
   claim if succeeds { result.held.folder == @folder }
 
   loop {
