@@ -15,10 +15,10 @@ pub fn Registry.add(self, id: Id, sighting: Sighting) -> Addition {
 
   is_unused = locks.prepare(@folder, id, @path_of(id), @wait)
   held = locks.on_records(@folder, [id], @wait)
-  is_new = @find_locked(held, id) is none and (is_unused or not @is_named(id))
+  is_new = @read_if_present_under(held, id) is none and (is_unused or not @is_named(id))
   if is_new and @save_new(held, Record { id, sighting }) { return :added }
 
-  record = @load(id)
+  record = @read_required(id)
   @settle()
   if record.sighting == sighting { :already_added } else { :taken(record.sighting) }
 }
@@ -300,7 +300,7 @@ pub fn Registry.retract(
 
 // The keeper may have left the animal since. It needn't be locked, as it never drops a retraction.
 fn Registry.has_retraction(self, record: Record, other: Id) -> Bool {
-  keepers = [record] + record.retracted_in.map(id => @load(id))
+  keepers = [record] + record.retracted_in.map(id => @read_required(id))
   keepers.any(keeper => keeper.retractions.any(past => past.judgment.compares(record.id, other)))
 }
 
@@ -317,7 +317,7 @@ fn Registry.check_rivals(self, herd: Herd) {
   while waiting.pop() is some(id) {
     if herd.records.has(id) or checked.has(id) { continue }
     checked.add(id)
-    link = @load(id).link else continue
+    link = @read_required(id).link else continue
     if herd.records.has(link.to) {
       fail Damage { id, problem: "forwards to {link.to}, which doesn't list it" }
     }

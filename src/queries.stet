@@ -17,14 +17,14 @@ pub fn Registry.animal_and_all_records(self, id: Id) -> (Herd, List<Record>) {
   }
 
   others.retain(other => not turn.herd.records.has(other))
-  records = turn.herd.records.values() + others.map(other => @load(other))
+  records = turn.herd.records.values() + others.map(other => @read_required(other))
   (turn.herd, records)
 }
 
 // Reads every record as it is at one moment, while other commands wait.
 pub fn Registry.whole_herd(self) -> Herd {
   claim if succeeds {
-    every Registry.load returned record { result.holds(record) }
+    every Registry.read_required returned record { result.holds(record) }
   }
 
   // No record's file is passed over.
@@ -44,7 +44,7 @@ pub fn Registry.whole_herd(self) -> Herd {
   var found = List<Record>()
   names = io.list_names("{@folder}/records")
   for at, name in names {
-    invariant every Registry.load returned record {
+    invariant every Registry.read_required returned record {
       any other in found { identical(other, record) }
     }
 
@@ -57,7 +57,7 @@ pub fn Registry.whole_herd(self) -> Herd {
     stem = name.strip_suffix(".json") else continue
     id = Id.of(stem)
       else fail Damage { id: stem, problem: "has a file whose name isn't an identifier" }
-    found.push(@load(id))
+    found.push(@read_required(id))
   }
 
   herd = Herd.of(found)

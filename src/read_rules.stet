@@ -4,7 +4,7 @@ part of registry
 // What the locks of `ends` are for: while they're held, those animals' records stay as they are in
 // `whole`, and no record joins them. Other animals may change between any two reads.
 spec fn reads_agree(whole: Herd, ends: [Id]) -> Bool {
-  every Registry.load(_, id) returned record { agrees(whole, ends, id, record) }
+  every Registry.read_required(_, id) returned record { agrees(whole, ends, id, record) }
 }
 
 spec fn agrees(whole: Herd, ends: [Id], id: Id, record: Record) -> Bool {

@@ -1,7 +1,7 @@
 // Reading, listing and saving the files in records/.
 part of registry
 
-fn Registry.find(self, id: Id) -> Record? {
+fn Registry.read_if_present(self, id: Id) -> Record? {
   // A file that can't be read is never taken for one that isn't there.
   claim if succeeds and result is none {
     any io.read(path, _) failed io.Error { reason: :missing, .. } { path == @path_of(id) }
@@ -20,32 +20,32 @@ fn Registry.find(self, id: Id) -> Record? {
 }
 
 // Reads a record that a reviewer asked for. Returns none if it's unknown, and fails if it's lost.
-fn Registry.look_up(self, id: Id) -> Record? {
-  if @find(id) is some(record) { return record }
+fn Registry.read_unless_unknown(self, id: Id) -> Record? {
+  if @read_if_present(id) is some(record) { return record }
 
   // It may have been added and judged since we looked, so it's only lost if it's still not there.
-  if io.exists(locks.path_of(@folder, id)) and @is_named(id) { @load(id) } else { none }
+  if io.exists(locks.path_of(@folder, id)) and @is_named(id) { @read_required(id) } else { none }
 }
 
 // This may read every record. They needn't be locked, as none names a record before it's saved.
 fn Registry.is_named(self, id: Id) -> Bool {
   // A listing may miss a file that's being replaced just then, so this takes two.
-  @listed_ids().union(@listed_ids()).any(other => @load(other).named().has(id))
+  @listed_ids().union(@listed_ids()).any(other => @read_required(other).named().has(id))
 }
 
 // A record that this doesn't find stays missing while the lock is held, unless that's deleted.
-fn Registry.find_locked(self, held: Locks, id: Id) -> Record? {
+fn Registry.read_if_present_under(self, held: Locks, id: Id) -> Record? {
   proved require held.ids.has(id)
-  claim if succeeds and result is none { Registry.find(id: id) returned none }
+  claim if succeeds and result is none { Registry.read_if_present(id: id) returned none }
 
-  @find(id)
+  @read_if_present(id)
 }
 
 // Reads a record that's known to have existed. No command removes one.
-fn Registry.load(self, id: Id) -> Record {
+fn Registry.read_required(self, id: Id) -> Record {
   claim if succeeds { result.id == id }
 
-  @find(id) else fail Damage { id, problem: "is missing" }
+  @read_if_present(id) else fail Damage { id, problem: "is missing" }
 }
 
 fn Registry.listed_ids(self) -> Set<Id> {

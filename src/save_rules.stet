@@ -4,7 +4,7 @@ part of registry
 // The record was found to be missing while its lock was held, and that lock still is.
 pub spec fn is_new_under(held: Locks, record: Record) -> Bool {
   held.ids.has(record.id)
-    and any Registry.find_locked(_, read_under, id) returned none {
+    and any Registry.read_if_present_under(_, read_under, id) returned none {
       identical(read_under, held) and id == record.id
     }
 }

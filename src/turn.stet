@@ -19,10 +19,10 @@ fn Registry.take_unchecked_turn(self, first: Id, second: Id) -> Turn {
 
   loop {
     // Both are looked up first, so that an unknown one doesn't hide that the other is lost.
-    (one, other) = (@look_up(first), @look_up(second))
+    (one, other) = (@read_unless_unknown(first), @read_unless_unknown(second))
     var ids: List<Id> = [
-      @follow(one else fail NoSuchRecord { id: first }),
-      @follow(other else fail NoSuchRecord { id: second }),
+      @follow_links(one else fail NoSuchRecord { id: first }),
+      @follow_links(other else fail NoSuchRecord { id: second }),
     ]
     ids.sort()
     ids.dedup()
@@ -37,7 +37,7 @@ fn Registry.take_unchecked_turn(self, first: Id, second: Id) -> Turn {
     // stall.
     herd = @read_animals(held) else continue
     for id in [first, second] {
-      if not herd.records.has(id) and ids.has(@follow(@load(id))) {
+      if not herd.records.has(id) and ids.has(@follow_links(@read_required(id))) {
         fail Damage { id, problem: "leads to a record that doesn't list it" }
       }
     }
@@ -56,7 +56,7 @@ fn Registry.read_animals(self, held: Locks) -> Herd? {
     }
   }
 
-  currents = held.ids.map(id => @load(id))
+  currents = held.ids.map(id => @read_required(id))
   if currents.any(record => record.link is not none) { return none }
 
   @settle()
@@ -85,9 +85,9 @@ fn Registry.read_animals(self, held: Locks) -> Herd? {
 // Follows forwarding links to a record that was current a moment ago. This takes no lock, so a
 // merge or a split may make that the wrong one. But it can't lead into a locked animal from
 // outside.
-fn Registry.follow(self, take record: Record) -> Id {
+fn Registry.follow_links(self, take record: Record) -> Id {
   while record.link is some(link) {
-    target = @load(link.to)
+    target = @read_required(link.to)
     if not target.precedes(record) {
       fail Damage { id: record.id, problem: "forwards to {link.to}, which isn't an earlier record" }
     }
@@ -147,7 +147,7 @@ fn Registry.forwarding_to(self, held: Locks, record: Record) -> List<Record> {
       }
     }
 
-    listed = @load(id)
+    listed = @read_required(id)
     if listed.link is some(link) and link.to == record.id { found.push(listed) }
   }
 
