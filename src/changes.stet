@@ -13,10 +13,20 @@ pub fn Registry.add(self, id: Id, sighting: Sighting) -> Addition {
       and not Registry.save_new called
   }
 
-  is_unused = locks.prepare(@folder, id, @path_of(id), @wait)
+  // A new lock file could otherwise stand in for a deleted one that another command still holds.
+  claim before locks.Turnstile.make_lock_file {
+    after locks.enter_turnstile returned _ { Registry.has_file(id: id) returned false }
+  }
+
+  // The lock file that this makes would be a trace too, so it looks for one first.
+  turnstile = locks.enter_turnstile(@folder, @wait)
+  has_trace = @has_file(id) or locks.has_file(@folder, id)
+  if not has_trace { turnstile.make_lock_file(id) }
+  turnstile.leave()
+
   held = locks.on_records(@folder, [id], @wait)
-  is_new = @read_if_present_under(held, id) is none and (is_unused or not @is_named(id))
-  if is_new and @save_new(held, Record { id, sighting }) { return :added }
+  found = @read_if_present_under(held, id) else @fail_if_lost(id, has_trace)
+  if found is none and @save_new(held, Record { id, sighting }) { return :added }
 
   record = @read_required(id)
   @settle()

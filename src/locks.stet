@@ -77,18 +77,6 @@ spec fn is_locked(file: io.File) -> Bool {
   any io.File.lock(locked, _, _) returned _ { identical(locked, file) }
 }
 
-// Makes the lock file of a record that hasn't been saved yet, without waiting for other animals.
-// Returns true if it had to, which means that there was no sign of this identifier.
-//
-// Any command but `add` sees a record before it passes the turnstile to lock it. So if the record
-// is missing while we stand there, only another `add` can hold a deleted file of this name.
-pub fn prepare(folder: Path, id: Id, record_file: Path, wait: Duration) -> Bool {
-  _turnstile = enter_turnstile(folder, wait)
-  if io.exists(record_file) or io.exists(path_of(folder, id)) { return false }
-  _ = io.open_to_write(path_of(folder, id), durable: false)
-  true
-}
-
 // Keeps out every other command.
 pub fn on_everything(folder: Path, wait: Duration) -> io.Lock {
   lock_folder(folder, wait, shared: false)
@@ -100,9 +88,25 @@ fn lock_folder(folder: Path, wait: Duration, shared: Bool) -> io.Lock {
   io.lock("{folder}/records/", wait, shared: shared)
 }
 
-// Everyone passes through this. A head count stands in it while it waits, so a steady stream of
-// overlapping merges can't keep it out.
-fn enter_turnstile(folder: Path, wait: Duration) -> io.Lock { io.lock("{folder}/locks/", wait) }
+// Everyone passes through this, one at a time. A head count stands in it while it waits, so a
+// steady stream of overlapping merges can't keep it out.
+pub type Turnstile { folder: Path, lock: io.Lock }
+
+pub fn enter_turnstile(folder: Path, wait: Duration) -> Turnstile {
+  Turnstile { folder, lock: io.lock("{folder}/locks/", wait) }
+}
+
+// Call this before `on_records`, which enters the turnstile itself.
+pub fn Turnstile.leave(take self) {}
+
+// Makes the lock file of a new record, without waiting for other animals. The caller has to have
+// found the record missing since it entered.
+//
+// Any command but `add` sees a record before it passes the turnstile to lock it. So if the record
+// is missing while we stand here, only another `add` can hold a deleted file of this name.
+pub fn Turnstile.make_lock_file(self, id: Id) {
+  _ = io.open_to_write(path_of(@folder, id), durable: false)
+}
 
 // The lock lasts until the file is dropped. `io.lock` would make a file that only this user could
 // open, and the record's own file won't do, since each save replaces it.
@@ -111,5 +115,7 @@ fn lock_record(folder: Path, id: Id, wait: Duration, create: Bool) -> io.File {
   file.lock(wait)
   file
 }
+
+pub fn has_file(folder: Path, id: Id) -> Bool { io.exists(path_of(folder, id)) }
 
 pub fn path_of(folder: Path, id: Id) -> Path { "{folder}/locks/{id}" }

@@ -47,7 +47,8 @@ claim never uses files except [
   Registry.save,
   Registry.save_new,
   Registry.settle,
-  locks.prepare,
+  locks.enter_turnstile,
+  locks.Turnstile.make_lock_file,
   locks.on_records,
   locks.on_everything,
 ]

@@ -65,13 +65,3 @@ pub fn Registry.whole_herd(self) -> Herd {
   chain.check_links_are_explained(herd)
   herd
 }
-
-fn check_none_missing(herd: Herd) {
-  claim succeeds == has_all_named(herd)
-
-  for _, record in herd.records {
-    for id in record.named() {
-      if not herd.records.has(id) { fail Damage { id, problem: "is missing" } }
-    }
-  }
-}

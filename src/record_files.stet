@@ -19,20 +19,6 @@ fn Registry.read_if_present(self, id: Id) -> Record? {
   record
 }
 
-// Reads a record that a reviewer asked for. Returns none if it's unknown, and fails if it's lost.
-fn Registry.read_unless_unknown(self, id: Id) -> Record? {
-  if @read_if_present(id) is some(record) { return record }
-
-  // It may have been added and judged since we looked, so it's only lost if it's still not there.
-  if io.exists(locks.path_of(@folder, id)) and @is_named(id) { @read_required(id) } else { none }
-}
-
-// This may read every record. They needn't be locked, as none names a record before it's saved.
-fn Registry.is_named(self, id: Id) -> Bool {
-  // A listing may miss a file that's being replaced just then, so this takes two.
-  @listed_ids().union(@listed_ids()).any(other => @read_required(other).named().has(id))
-}
-
 // A record that this doesn't find stays missing while the lock is held, unless that's deleted.
 fn Registry.read_if_present_under(self, held: Locks, id: Id) -> Record? {
   proved require held.ids.has(id)
@@ -45,8 +31,10 @@ fn Registry.read_if_present_under(self, held: Locks, id: Id) -> Record? {
 fn Registry.read_required(self, id: Id) -> Record {
   claim if succeeds { result.id == id }
 
-  @read_if_present(id) else fail Damage { id, problem: "is missing" }
+  @read_if_present(id) else fail missing(id)
 }
+
+fn Registry.has_file(self, id: Id) -> Bool { io.exists(@path_of(id)) }
 
 fn Registry.listed_ids(self) -> Set<Id> {
   names = io.list_names("{@folder}/records")

@@ -12,7 +12,7 @@ import ./locks { Locks }
 import ./plan
 import ./record { Correction, Id, Judgment, Match, Name, Record, Retraction, Review, Sighting }
 
-part changes, queries, turn, record_files, save_rules, read_rules
+part changes, queries, turn, lost, record_files, save_rules, read_rules
 
 // `wait` is how long to wait for any one lock.
 pub type Registry { folder: Path, wait: Duration }
