@@ -17,33 +17,55 @@ fn Registry.take_turn(self, first: Id, second: Id) -> Turn {
 fn Registry.take_unchecked_turn(self, first: Id, second: Id) -> Turn {
   claim if succeeds { result.held.folder == @folder }
 
+  // The wrong locks are dropped before the next try, since the right ones may come earlier in the
+  // order. Each time around, some other command has finished, so together they never stall.
   loop {
-    // Both are looked up first, so that an unknown one doesn't hide that the other is lost.
-    (one, other) = (@read_unless_unknown(first), @read_unless_unknown(second))
-    var ids: List<Id> = [
-      @follow_links(one else fail NoSuchRecord { id: first }),
-      @follow_links(other else fail NoSuchRecord { id: second }),
-    ]
-    ids.sort()
-    ids.dedup()
-    held = locks.on_records(@folder, ids, @wait)
+    held = locks.on_records(@folder, @ids_to_lock(first, second), @wait)
+    if @read_if_locks_fit(held, first, second) is some(herd) { return Turn { herd, held } }
+  }
+}
 
-    // A backup that was restored while we waited may not have these records.
-    if not ids.all(id => io.exists(@path_of(id))) { continue }
+// The records that two identifiers led to a moment ago, in the order that they have to be locked.
+fn Registry.ids_to_lock(self, first: Id, second: Id) -> List<Id> {
+  claim if succeeds { locks.is_in_order(result) }
 
-    // If either was merged elsewhere or split off before we got its lock, then we hold the wrong
-    // lock. It has to be dropped first, since the right one may come earlier in the order. Each
-    // time around, some other merge or retraction has finished, so the commands as a whole never
-    // stall.
-    herd = @read_animals(held) else continue
-    for id in [first, second] {
-      if not herd.records.has(id) and ids.has(@follow_links(@read_required(id))) {
-        fail Damage { id, problem: "leads to a record that doesn't list it" }
-      }
-    }
+  // Both are read first, so that an unknown one doesn't hide that the other is lost.
+  (one, other) = (@read_unless_unknown(first), @read_unless_unknown(second))
+  var ids: List<Id> = [
+    @follow_links(one else fail NoSuchRecord { id: first }),
+    @follow_links(other else fail NoSuchRecord { id: second }),
+  ]
+  ids.sort()
+  ids.dedup()
+  ids
+}
 
-    ends = [herd.current.get(first) else continue, herd.current.get(second) else continue]
-    if ids.all(id => ends.has(id)) { return Turn { herd, held } }
+// Reads the locked animals. Returns none if they changed while we waited for the locks, so that
+// they're no longer just the animals of these two records.
+fn Registry.read_if_locks_fit(self, held: Locks, first: Id, second: Id) -> Herd? {
+  // A backup was restored that doesn't have a locked record.
+  if not held.ids.all(id => @has_file(id)) { return none }
+
+  // A locked record was merged into another.
+  herd = try @read_animals(held)
+
+  // One of the two was split off, unless it's damage that left it out of the herd.
+  for id in [first, second] {
+    if not herd.records.has(id) { @check_has_left(held, id) }
+  }
+
+  ends = [try herd.current.get(first), try herd.current.get(second)]
+
+  // Both are now in one of the locked animals. The other has nothing to do with this command, and
+  // mustn't show in its answer.
+  if not held.ids.all(id => ends.has(id)) { return none }
+  herd
+}
+
+// A record that wasn't found among the locked animals can't still lead to one of them.
+fn Registry.check_has_left(self, held: Locks, id: Id) {
+  if held.ids.has(@follow_links(@read_required(id))) {
+    fail Damage { id, problem: "leads to a record that doesn't list it" }
   }
 }
 
