@@ -42,7 +42,7 @@ pub fn Registry.whole_herd(self) -> Herd {
   _lock = locks.on_everything(@folder, @wait)
   @settle()
   var found = List<Record>()
-  names = io.list_names("{@folder}/records")
+  names = @file_names()
   for at, name in names {
     invariant every Registry.read_required returned record {
       any other in found { identical(other, record) }
@@ -52,12 +52,15 @@ pub fn Registry.whole_herd(self) -> Herd {
       not is_record_file(done) or any record in found { done == "{record.id}.json" }
     }
 
-    // This skips what an interrupted save or an editor has left behind.
-    if name.starts_with(".") { continue }
-    stem = name.strip_suffix(".json") else continue
-    id = Id.of(stem)
-      else fail Damage { id: stem, problem: "has a file whose name isn't an identifier" }
-    found.push(@read_required(id))
+    match kind_of_file(name) {
+      :record(id) => found.push(@read_required(id))
+      // It may be a sighting's only file, which the answer would then leave out.
+      :misnamed(stem) => fail Damage {
+        id: stem,
+        problem: "has a file whose name isn't an identifier",
+      }
+      :leftover => {}
+    }
   }
 
   herd = Herd.of(found)

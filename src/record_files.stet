@@ -36,9 +36,34 @@ fn Registry.read_required(self, id: Id) -> Record {
 
 fn Registry.has_file(self, id: Id) -> Bool { io.exists(@path_of(id)) }
 
+// What a file in records/ is, going by its name.
+type FileKind =
+  | record(Id)
+  | misnamed(stem: Text)  // It looks like a record's file, but no identifier has that name.
+  | leftover              // An interrupted save or an editor may have left it behind.
+
+fn kind_of_file(name: Str) -> FileKind {
+  if name.starts_with(".") { return :leftover }
+  stem = name.strip_suffix(".json") else return :leftover
+  id = Id.of(stem) else return :misnamed(stem)
+  :record(id)
+}
+
+expect kind_of_file("G17.json") == :record("G17")
+expect kind_of_file("G17 (copy).json") == :misnamed("G17 (copy)")
+expect kind_of_file(each("G17.json~", ".G17.json", ".json")) == :leftover
+
+fn Registry.file_names(self) -> List<Text> { io.list_names("{@folder}/records") }
+
+// This is for commands about particular records, so it passes over a misnamed file, which no
+// identifier can lead to. Only `whole_herd` reports one, since it vouches for every sighting.
 fn Registry.listed_ids(self) -> Set<Id> {
-  names = io.list_names("{@folder}/records")
-  Set.of(names.filter_map(name => Id.of(try name.strip_suffix(".json"))))
+  var ids = Set<Id>()
+  for name in @file_names() {
+    if kind_of_file(name) is :record(id) { ids.add(id) }
+  }
+
+  ids
 }
 
 // This borrows the locks, so that they can't be dropped before the save is done.
