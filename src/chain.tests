@@ -10,7 +10,7 @@ test "a chain has the records that reviewers compared, and not the forwarding li
   var herd = sample_herd()
   _ = herd.merge("A", "B", review())
   _ = herd.merge("A", "C", review())
-  _ = herd.separate("D", "C", review())
+  _ = herd.declare_different("D", "C", review())
   _ = herd.merge("D", "E", review())
   expect spelled(herd, "B", "C") == "B=A A=C"
   expect spelled(herd, "B", "E") == "B=A A=C C/D D=E"
@@ -21,8 +21,8 @@ test "a chain has the records that reviewers compared, and not the forwarding li
 
 test "of two differences, the nearer is shown" {
   var herd = sample_herd()
-  _ = herd.separate("A", "F", review())
-  _ = herd.separate("C", "F", review())
+  _ = herd.declare_different("A", "F", review())
+  _ = herd.declare_different("C", "F", review())
   _ = herd.merge("A", "B", review())
   _ = herd.merge("B", "D", review())
   _ = herd.merge("D", "C", review())
@@ -72,7 +72,7 @@ test "between two animals of three, with any differences, the chain is a shortes
   for first in ones {
     for second in others {
       if each(false, true) { continue }
-      expect herd.separate(first.id, second.id, review()) == :separated
+      expect herd.declare_different(first.id, second.id, review()) == :recorded
       steps.push(Step { is_same: false, first, second })
     }
   }
@@ -101,7 +101,7 @@ test "whatever would be refused has a shortest, unbroken chain of judgments that
     if step.is_same {
       _ = herd.merge(step.first.id, step.second.id, numbered)
     } else {
-      _ = herd.separate(step.first.id, step.second.id, numbered)
+      _ = herd.declare_different(step.first.id, step.second.id, numbered)
     }
   }
 

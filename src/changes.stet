@@ -1,10 +1,10 @@
 // The commands that change a registry: what each one saves, and in what order.
 part of registry
 
-pub type Addition = added | already_added | taken(by: Sighting)
+pub type AdditionOutcome = added | already_added | taken(by: Sighting)
 
 // Opens a record for a sighting. Adding the same one again changes nothing.
-pub fn Registry.add(self, id: Id, sighting: Sighting) -> Addition {
+pub fn Registry.add(self, id: Id, sighting: Sighting) -> AdditionOutcome {
   claim never uses Registry.save
   claim if succeeds { (result is :added) == (Registry.save_new returned true) }
   claim before Registry.save_new(_, held, record) {
@@ -70,7 +70,13 @@ pub fn Registry.correct(self, id: Id, correction: Correction) -> (Sighting, Sigh
 }
 
 // Declares that two records are one animal. Returns their animals as it found them, too.
-pub fn Registry.merge(self, first: Id, second: Id, reviewer: Name, note: Str) -> (Merge, Herd) {
+pub fn Registry.merge(
+  self,
+  first: Id,
+  second: Id,
+  reviewer: Name,
+  note: Str,
+) -> (MergeOutcome, Herd) {
   // The answer is the one that the animals give, as they were read under the locks.
   claim if succeeds {
     any Registry.read_animals returned some(herd) {
@@ -150,13 +156,13 @@ pub fn Registry.merge(self, first: Id, second: Id, reviewer: Name, note: Str) ->
 }
 
 // Declares that two records are different animals. Returns their animals as it found them, too.
-pub fn Registry.separate(
+pub fn Registry.declare_different(
   self,
   first: Id,
   second: Id,
   reviewer: Name,
   note: Str,
-) -> (Separation, Herd) {
+) -> (DifferenceOutcome, Herd) {
   // The answer is the one that the animals give, as they were read under the locks.
   claim if succeeds {
     any Registry.read_animals returned some(herd) {
@@ -180,7 +186,7 @@ pub fn Registry.separate(
 
   // A record is only saved as this judgment left it.
   claim before Registry.save(_, _, record) {
-    any Herd.separate(herd, one, other, by) returned _ {
+    any Herd.declare_different(herd, one, other, by) returned _ {
       (one, other) == (first, second) and is_signed(by, reviewer, note) and herd.holds(record)
     }
   }
@@ -194,7 +200,7 @@ pub fn Registry.separate(
     }
   }
 
-  claim if succeeds and result.0 is :separated | :confirmed {
+  claim if succeeds and result.0 is :recorded | :confirmed {
     any Registry.save(_, _, record) returned _ {
       record.id == first and record.differences.has(second)
     }
@@ -202,8 +208,8 @@ pub fn Registry.separate(
 
   turn = @take_turn(first, second)
   var herd = copy turn.herd
-  outcome = herd.separate(first, second, Review { reviewer, at: Clock.now(), note })
-  if outcome is :separated | :confirmed {
+  outcome = herd.declare_different(first, second, Review { reviewer, at: Clock.now(), note })
+  if outcome is :recorded | :confirmed {
     prove herd.records[first].id == first and herd.records[first].differences.has(second)
     @save(turn.held, herd.records[second])
 
@@ -214,7 +220,7 @@ pub fn Registry.separate(
   (outcome, turn.herd)
 }
 
-pub type Withdrawal = retracted(Judgment) | already_retracted | never_judged
+pub type RetractionOutcome = retracted(Judgment) | already_retracted | never_judged
 
 // Retracts the judgment that compared two identifiers. Returns their animals as it left them, too.
 pub fn Registry.retract(
@@ -223,7 +229,7 @@ pub fn Registry.retract(
   second: Id,
   reviewer: Name,
   note: Str,
-) -> (Withdrawal, Herd) {
+) -> (RetractionOutcome, Herd) {
   // It retracts a judgment whenever the pair has one, and otherwise saves nothing.
   claim if succeeds {
     any Registry.read_animals returned some(herd) {
@@ -258,17 +264,19 @@ pub fn Registry.retract(
   // The files follow the herd one change at a time, and the retraction itself comes last.
   claim before Registry.save(_, held, record) { is_retraction_under(held, record) }
   claim before Registry.save(_, _, record) {
-    if Herd.after called {
-      last Herd.after(_, _, keeper, _) returned now and record.id == keeper and now.holds(record)
+    if Herd.with_retraction called {
+      last Herd.with_retraction(_, _, keeper, _) returned now
+        and record.id == keeper
+        and now.holds(record)
     } else {
       last Herd.rearrange(now, move) returned _ and record.id == move.id and now.holds(record)
     }
   }
 
   claim before Herd.rearrange { Registry.save.calls.size == Herd.rearrange.calls.size }
-  claim before Herd.after { Registry.save.calls.size == Herd.rearrange.calls.size }
+  claim before Herd.with_retraction { Registry.save.calls.size == Herd.rearrange.calls.size }
   claim before Registry.save {
-    Registry.save.calls.size < Herd.rearrange.calls.size + Herd.after.calls.size
+    Registry.save.calls.size < Herd.rearrange.calls.size + Herd.with_retraction.calls.size
   }
 
   claim if succeeds { Registry.save never failed }
@@ -295,7 +303,7 @@ pub fn Registry.retract(
     @save(turn.held, turn.herd.records[move.id])
   }
 
-  herd = turn.herd.after(Retraction { judgment, review }, steps.keeper, steps.is_split)
+  herd = turn.herd.with_retraction(Retraction { judgment, review }, steps.keeper, steps.is_split)
   chain.check_links_are_explained(herd)
 
   prove was.records.has(steps.keeper)

@@ -189,10 +189,10 @@ pub fn Herd.judgment_of(self, first: Id, second: Id) -> Judgment? {
 }
 
 // A confirmation already follows from other judgments, but is saved all the same. A repeat isn't.
-pub type Merge = merged(kept: Id, retired: Id) | confirmed | repeated | refused
+pub type MergeOutcome = merged(kept: Id, retired: Id) | confirmed | repeated | refused
 
 // Declares that two records are one animal.
-pub fn Herd.merge(edit self, first: Id, second: Id, review: Review) -> Merge {
+pub fn Herd.merge(edit self, first: Id, second: Id, review: Review) -> MergeOutcome {
   require @records.has(first), @records.has(second)
   claim (result is :refused) == (old self).stand_apart(first, second)
   claim (result is :confirmed | :repeated) == (old self).are_one(first, second)
@@ -282,10 +282,15 @@ fn redirect(edit current: Map<Id, Id>, retired: Id, kept: Id) {
   }
 }
 
-pub type Separation = separated | confirmed | repeated | refused
+pub type DifferenceOutcome = recorded | confirmed | repeated | refused
 
 // Declares that two records are different animals. `first` holds that, and `second` lists `first`.
-pub fn Herd.separate(edit self, first: Id, second: Id, review: Review) -> Separation {
+pub fn Herd.declare_different(
+  edit self,
+  first: Id,
+  second: Id,
+  review: Review,
+) -> DifferenceOutcome {
   require @records.has(first), @records.has(second)
   claim (result is :refused) == ((old @current)[first] == (old @current)[second])
   claim (result is :confirmed | :repeated) == (old self).stand_apart(first, second)
@@ -304,11 +309,11 @@ pub fn Herd.separate(edit self, first: Id, second: Id, review: Review) -> Separa
       and (every other: Id {
         now.opposed_by.has(other)
           == (was.opposed_by.has(other)
-            or (result is :separated | :confirmed and id == second and other == first))
+            or (result is :recorded | :confirmed and id == second and other == first))
       })
       and every other: Id {
         now.differences.get(other)
-          == if result is :separated | :confirmed and id == first and other == second {
+          == if result is :recorded | :confirmed and id == first and other == second {
             review
           } else {
             was.differences.get(other)
@@ -316,11 +321,11 @@ pub fn Herd.separate(edit self, first: Id, second: Id, review: Review) -> Separa
       }
   }
 
-  outcome: Separation = match @relation(first, second) {
+  outcome: DifferenceOutcome = match @relation(first, second) {
     :same => return :refused
     :different if @judgment_of(first, second) is not none => return :repeated
     :different => :confirmed
-    :undecided => :separated
+    :undecided => :recorded
   }
 
   prove if @records[first].differences.get(second) is some(earlier) {

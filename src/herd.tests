@@ -47,20 +47,20 @@ test "a difference within one animal is damage" {
 
 test "a merge is refused through other merges on both sides" {
   var herd = sample_herd()
-  expect herd.separate("A", "C", review()) == :separated
+  expect herd.declare_different("A", "C", review()) == :recorded
   expect herd.merge("A", "B", review()) == :merged("B", "A")
   expect herd.merge("D", "C", review()) == :merged("D", "C")
   expect herd.merge("B", "D", review()) == :refused
   expect herd.merge("D", "B", review()) == :refused
-  expect herd.separate("D", "B", review()) == :confirmed
-  expect herd.separate("B", "D", review()) == :repeated
-  expect herd.separate("B", "A", review()) == :refused
+  expect herd.declare_different("D", "B", review()) == :confirmed
+  expect herd.declare_different("B", "D", review()) == :repeated
+  expect herd.declare_different("B", "A", review()) == :refused
 }
 
 test "a record is the same animal as itself" {
   var herd = sample_herd()
   expect herd.merge("A", "A", review()) == :repeated
-  expect herd.separate("A", "A", review()) == :refused
+  expect herd.declare_different("A", "A", review()) == :refused
 }
 
 test "judgments agree with the model, and their records read back" (steps: List<Step>) {
@@ -69,7 +69,7 @@ test "judgments agree with the model, and their records read back" (steps: List<
     is_accepted = if step.is_same {
       herd.merge(step.first.id, step.second.id, review()) is not :refused
     } else {
-      herd.separate(step.first.id, step.second.id, review()) is not :refused
+      herd.declare_different(step.first.id, step.second.id, review()) is not :refused
     }
 
     expect is_accepted == model.accepts(step)
@@ -133,7 +133,7 @@ test "once the moves are made, a change to one record splits the animal" {
   herd.rearrange(Move { id: "B", change: :cite("A") })
   expect herd.current["C"] == "B"
 
-  split = herd.after(Retraction { judgment, review: review() }, "A", is_split: true)
+  split = herd.with_retraction(Retraction { judgment, review: review() }, "A", is_split: true)
   expect split.current["C"] == "A" and split.head_count() == 5
   expect split.judgment_of("A", "B") is none and split.judgment_of("A", "C") is not none
 }

@@ -123,12 +123,12 @@ fn run(options: Options) -> Report {
     }
     :different(first, second, signature) => {
       (outcome, animals) =
-        shared_records.separate(first, second, signature.reviewer, signature.note)
-      report.separation(animals, first, second, outcome)
+        shared_records.declare_different(first, second, signature.reviewer, signature.note)
+      report.difference(animals, first, second, outcome)
     }
     :retract(first, second, signature) => {
       (outcome, animals) = shared_records.retract(first, second, signature.reviewer, signature.note)
-      report.withdrawal(animals, first, second, outcome)
+      report.retraction(animals, first, second, outcome)
     }
     :count => report.head_count(shared_records.whole_herd())
     :history(some(id)) => Report { text: report.histories(shared_records.animals(id, id)) }

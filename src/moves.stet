@@ -113,7 +113,7 @@ pub fn Herd.is_ready(self, keeper: Id, judgment: Judgment) -> Bool {
 
 // Returns the herd as it is once the keeper has swapped the judgment for its retraction. In a split
 // the keeper also loses its link, and so takes with it all the records that forward to it.
-pub fn Herd.after(self, retraction: Retraction, keeper: Id, is_split: Bool) -> Herd {
+pub fn Herd.with_retraction(self, retraction: Retraction, keeper: Id, is_split: Bool) -> Herd {
   require @is_ready(keeper, retraction.judgment)
   claim if succeeds {
     every judgment: Judgment {

@@ -16,7 +16,7 @@ fn judge(edit herd: Herd, edit model: Model, step: Step) {
   is_accepted = if step.is_same {
     herd.merge(step.first.id, step.second.id, review()) is not :refused
   } else {
-    herd.separate(step.first.id, step.second.id, review()) is not :refused
+    herd.declare_different(step.first.id, step.second.id, review()) is not :refused
   }
 
   expect is_accepted == model.accepts(step)
@@ -33,7 +33,7 @@ fn retract(edit herd: Herd, edit model: Model, step: Step, crash_at: Int?) {
   }
 
   if plan.moves.size == crash_at { return }
-  herd = herd.after(Retraction { judgment, review: review() }, plan.keeper, plan.is_split)
+  herd = herd.with_retraction(Retraction { judgment, review: review() }, plan.keeper, plan.is_split)
   expect model.retract(step.first, step.second) == :retracted
   expect_agreement(herd, model)
 }

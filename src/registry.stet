@@ -7,7 +7,9 @@
 import io
 import json
 import ./chain
-import ./herd { Damage, Herd, Merge, Separation, has_id, means_same_chains, search_finds }
+import ./herd {
+  Damage, Herd, MergeOutcome, DifferenceOutcome, has_id, means_same_chains, search_finds,
+}
 import ./locks { Locks }
 import ./plan
 import ./record { Correction, Id, Judgment, Match, Name, Record, Retraction, Review, Sighting }

@@ -3,16 +3,16 @@ import printf
 import time
 import unicode
 import ./chain
-import ./herd { Herd, Merge, Separation }
+import ./herd { Herd, MergeOutcome, DifferenceOutcome }
 import ./ledger
 import ./record { Id, Judgment, Record, Review, Sighting }
-import ./registry { Addition, Withdrawal }
+import ./registry { AdditionOutcome, RetractionOutcome }
 
 pub data Report { text: Text, is_refusal: Bool = false }
 
 fn refusal(text: Str) -> Report { Report { text: "Refused: {text}", is_refusal: true } }
 
-pub fn addition(id: Id, outcome: Addition) -> Report {
+pub fn addition(id: Id, outcome: AdditionOutcome) -> Report {
   match outcome {
     :added => Report { text: "Added {id}.\n" }
     :already_added => Report { text: "{id} was already added.\n" }
@@ -33,7 +33,7 @@ fn details_row(when: Str, sighting: Sighting) -> List<Text> {
   ["", when, "{sighting.date}", sighting.place, sighting.note]
 }
 
-pub fn merge(herd: Herd, first: Id, second: Id, outcome: Merge) -> Report {
+pub fn merge(herd: Herd, first: Id, second: Id, outcome: MergeOutcome) -> Report {
   match outcome {
     :merged(..) => {
       // The herd is from before the merge, so each animal still has a name of its own.
@@ -46,15 +46,15 @@ pub fn merge(herd: Herd, first: Id, second: Id, outcome: Merge) -> Report {
   }
 }
 
-pub fn separation(herd: Herd, first: Id, second: Id, outcome: Separation) -> Report {
+pub fn difference(herd: Herd, first: Id, second: Id, outcome: DifferenceOutcome) -> Report {
   match outcome {
-    :separated => Report { text: "Recorded: {first} and {second} are different animals.\n" }
+    :recorded => Report { text: "Recorded: {first} and {second} are different animals.\n" }
     :confirmed | :repeated => Report { text: "Already known: {relation(herd, first, second)}" }
     :refused => refusal(relation(herd, first, second))
   }
 }
 
-pub fn withdrawal(herd: Herd, first: Id, second: Id, outcome: Withdrawal) -> Report {
+pub fn retraction(herd: Herd, first: Id, second: Id, outcome: RetractionOutcome) -> Report {
   match outcome {
     :retracted(judgment) => {
       sequel = if judgment.is_same and herd.current[first] != herd.current[second] {

@@ -23,7 +23,7 @@ pub spec fn is_retraction_under(held: Locks, record: Record) -> Bool {
   any Registry.read_animals(_, read_under) returned some(was) {
     identical(read_under, held)
       and ((any Herd.rearrange(herd, _) returned _ { herd.means_same(was) and herd.holds(record) })
-        or any Herd.after(herd, _, _, _) returned now {
+        or any Herd.with_retraction(herd, _, _, _) returned now {
           herd.means_same(was) and now.holds(record)
         })
   }
