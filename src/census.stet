@@ -58,7 +58,7 @@ pub fn Herd.name_of(self, id: Id) -> Id {
 
 // Returns each animal's records, earliest first, so the one that names it leads. The animals are in
 // the order of those.
-pub fn Herd.animals(self) -> List<List<Record>> {
+pub fn Herd.histories(self) -> List<List<Record>> {
   // Each sighting is there once, under its own animal, and each animal is there once.
   claim every animal in result { @is_history(animal) }
   claim @is_roll_call(result.map(animal => @current[animal[0].id]))

@@ -259,7 +259,7 @@ pub fn Registry.retract(
     }
   }
 
-  claim before Registry.save(_, _, record) { follows_what_was_read(record) }
+  claim before Registry.save(_, _, record) { loses_only_judgments(record) }
 
   // The files follow the herd one change at a time, and the retraction itself comes last.
   claim before Registry.save(_, held, record) { is_retraction_under(held, record) }
@@ -299,7 +299,7 @@ pub fn Registry.retract(
     turn.herd.rearrange(move)
     proof means_same_chains(was, before, turn.herd)
     prove was.records.has(move.id) and turn.herd.records[move.id].id == move.id
-    prove turn.herd.records[move.id].follows(was.records[move.id])
+    prove turn.herd.records[move.id].keeps_all_but_judgments(was.records[move.id])
     @save(turn.held, turn.herd.records[move.id])
   }
 
@@ -307,8 +307,8 @@ pub fn Registry.retract(
   chain.check_links_are_explained(herd)
 
   prove was.records.has(steps.keeper)
-    and turn.herd.records[steps.keeper].follows(was.records[steps.keeper])
-  prove herd.records[steps.keeper].follows(was.records[steps.keeper])
+    and turn.herd.records[steps.keeper].keeps_all_but_judgments(was.records[steps.keeper])
+  prove herd.records[steps.keeper].keeps_all_but_judgments(was.records[steps.keeper])
 
   // The retraction happens when this file is renamed into place. It has to come last, since in a
   // split the keeper is then a current record, whose lock we don't hold.

@@ -96,7 +96,7 @@ test "a corrected date renames an animal and reorders the histories, and leaves 
   var herd = herd_of_three()
   herd.correct("B", Correction { date: january(5) })
   expect herd.name_of("C") == "A" and herd.current["C"] == "B"
-  expect herd.animals().map(animal => animal.map(record => copy record.id).join(""))
+  expect herd.histories().map(animal => animal.map(record => copy record.id).join(""))
     == ["E", "D", "ACB", "F"]
   expect Herd.of(herd.records.values()) == herd
 }
@@ -116,10 +116,10 @@ test "a move that would change an answer isn't allowed" {
       Move { id: "C", change: :relink("A") },
       Move { id: "C", change: :relink("E") },
       Move { id: "D", change: :relink("B") },
-      Move { id: "C", change: :drop_matches([Held { made, holder: "C" }]) },
-      Move { id: "C", change: :drop_matches([Held { made, holder: "A" }]) },
-      Move { id: "B", change: :add_matches([Held { made, holder: "A" }]) },
-      Move { id: "D", change: :add_matches([Held { made, holder: "C" }]) },
+      Move { id: "C", change: :drop_matches([SavedMatch { made, holder: "C" }]) },
+      Move { id: "C", change: :drop_matches([SavedMatch { made, holder: "A" }]) },
+      Move { id: "B", change: :add_matches([SavedMatch { made, holder: "A" }]) },
+      Move { id: "D", change: :add_matches([SavedMatch { made, holder: "C" }]) },
     )
   )
 }

@@ -22,7 +22,7 @@ claim before Registry.save_new(_, held, record) { registry.is_new_under(held, re
 // Whatever else a save changes, the record keeps the retractions that it had, and only `correct`
 // changes its sighting.
 claim before Registry.save(_, held, record) {
-  registry.follows_what_was_read(record)
+  registry.loses_only_judgments(record)
     or (Herd.correct called and registry.is_correction_under(held, record))
 }
 
@@ -131,10 +131,10 @@ fn run(options: Options) -> Report {
       report.retraction(animals, first, second, outcome)
     }
     :count => report.head_count(shared_records.whole_herd())
-    :history(some(id)) => Report { text: report.histories(shared_records.animals(id, id)) }
+    :history(some(id)) => Report { text: report.histories(shared_records.herd_of(id, id)) }
     :history(none) => Report { text: report.histories(shared_records.whole_herd()) }
     :why(first, second) => Report {
-      text: report.relation(shared_records.animals(first, second), first, second),
+      text: report.relation(shared_records.herd_of(first, second), first, second),
     }
     :judgments(id) => {
       (animal, records) = shared_records.animal_and_all_records(id)

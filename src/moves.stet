@@ -3,14 +3,14 @@
 part of herd
 
 // A match, and another record of the same animal that holds it.
-pub data Held { made: Match, holder: Id }
+pub data SavedMatch { made: Match, holder: Id }
 
 pub type Change =
-  | absorb(List<Id>)          // list records that may forward to this one
-  | relink(to: Id)            // forward to another record of the animal, which lists this one
-  | add_matches(List<Held>)   // copy matches from their holders
-  | drop_matches(List<Held>)  // leave matches to their other holders
-  | cite(keeper: Id)          // say where a retraction that names this record may be found
+  | absorb(List<Id>)                // list records that may forward to this one
+  | relink(to: Id)                  // forward to another record of the animal, which lists this one
+  | add_matches(List<SavedMatch>)   // copy matches from their holders
+  | drop_matches(List<SavedMatch>)  // leave matches to their other holders
+  | cite(keeper: Id)                // say where a retraction that names this record may be found
 
 pub data Move { id: Id, change: Change }
 
@@ -23,11 +23,11 @@ pub fn Herd.allows(self, move: Move) -> Bool {
       and target.precedes(record)
       and target.absorbed.has(move.id)
       and @current[to] == @current[move.id]
-    :add_matches(matches) | :drop_matches(matches) => matches.all(held => {
-      held.holder != move.id
-        and @records.get(held.holder) is some(holder)
-        and holder.matches.has(held.made)
-        and @current[held.holder] == @current[move.id]
+    :add_matches(matches) | :drop_matches(matches) => matches.all(saved => {
+      saved.holder != move.id
+        and @records.get(saved.holder) is some(holder)
+        and holder.matches.has(saved.made)
+        and @current[saved.holder] == @current[move.id]
     })
     :cite(keeper) => @records.has(keeper)
   }
@@ -41,7 +41,7 @@ pub spec fn Herd.means_same(self, was: Herd) -> Bool {
     and (every judgment: Judgment { @stands(judgment) == was.stands(judgment) })
     and every id, earlier in was.records {
       @records.get(id) is some(now)
-        and now.follows(earlier)
+        and now.keeps_all_but_judgments(earlier)
         and now.retractions == earlier.retractions
         and identical(now.differences, earlier.differences)
     }
@@ -76,7 +76,8 @@ pub fn Herd.rearrange(edit self, move: Move) {
 }
 
 fn apply(edit record: Record, change: Change) {
-  claim record.follows(old record) and record.retractions == (old record).retractions
+  claim record.keeps_all_but_judgments(old record)
+    and record.retractions == (old record).retractions
   claim record.id == (old record).id and record.sighting == (old record).sighting
   claim identical(record.differences, (old record).differences)
   claim every id in (old record).absorbed { record.absorbed.has(id) }
@@ -84,9 +85,9 @@ fn apply(edit record: Record, change: Change) {
   claim every made: Match {
     record.matches.has(made) == match change {
       :add_matches(matches) => (old record).matches.has(made)
-        or any held in matches { held.made == made }
+        or any saved in matches { saved.made == made }
       :drop_matches(matches) => (old record).matches.has(made)
-        and not any held in matches { held.made == made }
+        and not any saved in matches { saved.made == made }
       else => (old record).matches.has(made)
     }
   }
@@ -94,9 +95,9 @@ fn apply(edit record: Record, change: Change) {
   match change {
     :absorb(ids) => record.absorbed.extend(ids)
     :relink(to) => record.link = Link { to }
-    :add_matches(matches) => record.matches.extend(matches.map(held => held.made))
+    :add_matches(matches) => record.matches.extend(matches.map(saved => saved.made))
     :drop_matches(matches) => {
-      record.matches = record.matches.difference(Set.of(matches.map(held => held.made)))
+      record.matches = record.matches.difference(Set.of(matches.map(saved => saved.made)))
     }
     :cite(keeper) => { record.retracted_in.add(keeper) }
   }
@@ -124,7 +125,7 @@ pub fn Herd.with_retraction(self, retraction: Retraction, keeper: Id, is_split: 
   claim if succeeds {
     result.differs_only_in(self, keeper)
       and result.records.get(keeper) is some(now)
-      and now.follows(@records[keeper])
+      and now.keeps_all_but_judgments(@records[keeper])
       and now.retractions == @records[keeper].retractions + [retraction]
   }
 

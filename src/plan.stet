@@ -1,6 +1,6 @@
 // Works out which moves a retraction needs. The herd checks each of them before it's made.
 import ./chain
-import ./herd { Held, Herd, Move }
+import ./herd { Herd, Move, SavedMatch }
 import ./record { Id, Judgment }
 
 // After the moves, `keeper` alone holds the judgment. In a split, it precedes the other records
@@ -43,7 +43,7 @@ fn relinks(herd: Herd, ends: Map<Id, Id>) -> List<Move> {
 
 // The retracted match goes to the keeper, and any that's held by the wrong part goes to its own.
 fn handovers(herd: Herd, ends: Map<Id, Id>, retracted: Judgment, keeper: Id) -> List<Move> {
-  var added = Map<Id, List<Held>>(), dropped = Map<Id, List<Held>>()
+  var added = Map<Id, List<SavedMatch>>(), dropped = Map<Id, List<SavedMatch>>()
   for holder, end in ends {
     for made in herd.records[holder].matches {
       home = if made.judgment() == retracted {
@@ -55,8 +55,8 @@ fn handovers(herd: Herd, ends: Map<Id, Id>, retracted: Judgment, keeper: Id) -> 
       }
 
       if home == holder { continue }
-      added.get_or_insert(home, []).push(Held { made, holder })
-      dropped.get_or_insert(holder, []).push(Held { made, holder: home })
+      added.get_or_insert(home, []).push(SavedMatch { made, holder })
+      dropped.get_or_insert(holder, []).push(SavedMatch { made, holder: home })
     }
   }
 

@@ -2,7 +2,7 @@
 part of registry
 
 // Reads the animals of two records as they are at one moment.
-pub fn Registry.animals(self, first: Id, second: Id) -> Herd { @take_turn(first, second).herd }
+pub fn Registry.herd_of(self, first: Id, second: Id) -> Herd { @take_turn(first, second).herd }
 
 // Reads a record's animal, and every record that may hold a judgment about it. That's all of them,
 // since the first release didn't list a difference in its second record. Other animals needn't be

@@ -186,7 +186,7 @@ pub fn Record.retract(edit self, retraction: Retraction) {
     @holds(judgment) == ((old self).holds(judgment) and judgment != retraction.judgment)
   }
 
-  claim @follows(old self) and @retractions == old @retractions + [retraction]
+  claim @keeps_all_but_judgments(old self) and @retractions == old @retractions + [retraction]
 
   Judgment { from, to, is_same, review } = retraction.judgment
   if is_same {
@@ -198,8 +198,9 @@ pub fn Record.retract(edit self, retraction: Retraction) {
   @retractions.push(retraction)
 }
 
-// This still has the sighting, the retractions and the entries that the record had before.
-pub spec fn Record.follows(self, was: Record) -> Bool {
+// This still has the sighting, the retractions and the entries that the record had before. It may
+// have lost standing judgments, and the link that goes with them.
+pub spec fn Record.keeps_all_but_judgments(self, was: Record) -> Bool {
   opaque
 
   @id == was.id
@@ -215,7 +216,7 @@ pub spec fn Record.follows(self, was: Record) -> Bool {
 pub spec fn Record.keeps(self, was: Record) -> Bool {
   opaque
 
-  @follows(was)
+  @keeps_all_but_judgments(was)
     and (was.link is none or @link == was.link)
     and (every made in was.matches { @matches.has(made) })
     and every other, review in was.differences { @differences.get(other) == review }

@@ -8,7 +8,7 @@ import io
 import json
 import ./chain
 import ./herd {
-  Damage, Herd, MergeOutcome, DifferenceOutcome, has_id, means_same_chains, search_finds,
+  Damage, DifferenceOutcome, Herd, MergeOutcome, has_id, means_same_chains, search_finds,
 }
 import ./locks { Locks }
 import ./plan

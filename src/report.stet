@@ -3,7 +3,7 @@ import printf
 import time
 import unicode
 import ./chain
-import ./herd { Herd, MergeOutcome, DifferenceOutcome }
+import ./herd { DifferenceOutcome, Herd, MergeOutcome }
 import ./ledger
 import ./record { Id, Judgment, Record, Review, Sighting }
 import ./registry { AdditionOutcome, RetractionOutcome }
@@ -127,7 +127,9 @@ pub fn head_count(herd: Herd) -> Report {
 }
 
 // Lists the sightings of every animal in the herd.
-pub fn histories(herd: Herd) -> Text { herd.animals().map(records => history(records)).join("\n") }
+pub fn histories(herd: Herd) -> Text {
+  herd.histories().map(records => history(records)).join("\n")
+}
 
 fn history(records: [Record]) -> Text {
   rows = records.map(record => sighting_row(record))

@@ -29,9 +29,9 @@ pub spec fn is_retraction_under(held: Locks, record: Record) -> Bool {
   }
 }
 
-pub spec fn follows_what_was_read(record: Record) -> Bool {
+pub spec fn loses_only_judgments(record: Record) -> Bool {
   any Registry.read_animals returned some(herd) {
-    herd.records.get(record.id) is some(was) and record.follows(was)
+    herd.records.get(record.id) is some(was) and record.keeps_all_but_judgments(was)
   }
 }
 
