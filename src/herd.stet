@@ -65,7 +65,7 @@ pub fn Herd.of(take found: List<Record>) -> Herd {
     }
   }
 
-  found.sort_by(record => (record.original_date(), record.id[..]))
+  found.sort_by(record => record.link_order())
   var records = Map<Id, Record>(), current = Map<Id, Id>()
   for record in take found { admit(edit records, edit current, record) }
 

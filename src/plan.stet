@@ -20,7 +20,7 @@ pub fn to_retract(herd: Herd, judgment: Judgment) -> Plan {
   staying = chain.joined_without(herd, current, judgment)
   animal = herd.records.values().filter(record => herd.current[record.id] == current)
   leaving = animal.filter(record => not staying.has(record.id))
-  keeper = leaving.min_by(record => (record.original_date(), record.id[..]))?.id else judgment.from
+  keeper = leaving.min_by(record => record.link_order())?.id else judgment.from
 
   // The current record that each will have afterward.
   ends =

@@ -135,6 +135,7 @@ pub fn Record.original_date(self) -> time.Date { @mistyped_date else @sighting.d
 pub fn Record.precedes(self, other: Record) -> Bool {
   claim if @original_date() < other.original_date() { result }
   claim if other.original_date() < @original_date() { not result }
+  claim result == (@link_order() < other.link_order())
 
   if @original_date() == other.original_date() {
     @id < other.id
@@ -142,6 +143,9 @@ pub fn Record.precedes(self, other: Record) -> Bool {
     @original_date() < other.original_date()
   }
 }
+
+// The key that sorts records so that each comes after any that it could forward to.
+pub fn Record.link_order(self) -> (time.Date, Str) { (@original_date(), @id[..]) }
 
 pub fn Record.correct(edit self, correction: Correction) {
   claim @is_corrected(old self, correction)
