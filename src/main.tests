@@ -20,6 +20,40 @@ fn output_of(arguments: Str) -> Text {
   outcome.stdout
 }
 
+fn run_at_once(commands: [Str]) -> List<CommandResult> {
+  tasks.map_index(commands.size, index => run_command(commands[index]))
+}
+
+fn exit_codes_at_once(commands: [Str]) -> List<Int> {
+  run_at_once(commands).map(outcome => outcome.exit_code)
+}
+
+// What a command gives for an identifier that was never added.
+fn unknown(id: Str) -> CommandResult {
+  CommandResult { exit_code: 2, stderr: "giraffe: there's no record {id}\n" }
+}
+
+fn damaged(problem: Str) -> CommandResult {
+  CommandResult { exit_code: 3, stderr: "giraffe: the registry is damaged: {problem}\n" }
+}
+
+// What a command gives for a lost record.
+fn missing(id: Str) -> CommandResult { damaged("record {id} is missing") }
+
+// The contents of a record's file, which has to be there.
+fn file_of(id: Str) -> Text {
+  read_file("giraffes/records/{id}.json") else panic("that record was added")
+}
+
+// The contents of each sample's file, or none if it's gone.
+fn saved_files() -> List<Text?> {
+  Sample.all.map(sample => read_file("giraffes/records/{sample.id}.json"))
+}
+
+fn expect_each_sighting_once(histories: Str) {
+  for sample in Sample.all { expect histories.count("  {sample.id}  Hoanib") == 1 }
+}
+
 // Starts with a record for each sample, and no judgments.
 fn with_samples(scene: fn()) {
   scenarios.run(main, autostart: false, () => {
@@ -83,7 +117,7 @@ test "a bad identifier, date or place is a mistake" with scenarios {
 
 test "a damaged record is reported, and isn't overwritten" with scenarios {
   with_samples(() => {
-    contents = each("", "\{", read_file("giraffes/records/B.json") else panic("B was added"))
+    contents = each("", "\{", file_of("B"))
     write_file("giraffes/records/A.json", contents)
     for arguments in ["count", "add A --date 2027-01-03 --place Hoanib", "correct A --note calf"] {
       outcome = run_command(arguments)
@@ -161,7 +195,7 @@ test "a confirmation shows the chain from before it, and then shortens that chai
 
 test "a judgment that's repeated, refused or about one record saves nothing" with scenarios {
   with_two_rivals(() => {
-    files = Sample.all.map(sample => file_of(sample.id))
+    files = saved_files()
     for (arguments, exit_code) in [
       ("same A B", 0),
       ("same B A", 0),
@@ -175,14 +209,14 @@ test "a judgment that's repeated, refused or about one record saves nothing" wit
       expect run_command("{arguments} --by Tangeni").exit_code == exit_code
     }
 
-    expect Sample.all.map(sample => file_of(sample.id)) == files
+    expect saved_files() == files
   })
 }
 
 test "an unknown record is a mistake" with scenarios {
   with_samples(() => {
     expect run_command("{each("same", "different", "retract")} {each("A Z", "Z A")} --by Uapi")
-      == CommandResult { exit_code: 2, stderr: "giraffe: there's no record Z\n" }
+      == unknown("Z")
   })
 }
 
@@ -191,22 +225,17 @@ test "no merge goes ahead if a record that might forbid it is missing" with scen
     _ = output_of("different A C --by Uapi")
     _ = output_of("same A B --by Uapi")
     remove_file("giraffes/records/A.json")
-    expect run_command("same B C --by Uapi") == CommandResult {
-      exit_code: 3,
-      stderr: "giraffe: the registry is damaged: record A is missing\n",
-    }
+    expect run_command("same B C --by Uapi") == missing("A")
   })
 }
 
 test "links that were edited into a loop don't hang a command" with scenarios {
   with_samples(() => {
     _ = output_of("same A B --by Uapi")
-    saved = read_file("giraffes/records/A.json") else panic("A was added")
+    saved = file_of("A")
     write_file("giraffes/records/A.json", saved.replace(`"to":"B"`, `"to":"A"`))
-    expect run_command(each("same A C --by Uapi", "count")) == CommandResult {
-      exit_code: 3,
-      stderr: "giraffe: the registry is damaged: record A forwards to A, which isn't an earlier record\n",
-    }
+    expect run_command(each("same A C --by Uapi", "count"))
+      == damaged("record A forwards to A, which isn't an earlier record")
   })
 }
 
@@ -392,7 +421,7 @@ test "a confirmed difference keeps two animals apart until it's retracted too" w
 test "a retraction that's repeated, refused or unsigned saves nothing" with scenarios {
   with_two_rivals(() => {
     _ = output_of("retract A B --by Uapi")
-    files = Sample.all.map(sample => file_of(sample.id))
+    files = saved_files()
     expect output_of("retract B A --by Uapi") == "Already retracted: B and A are undecided.\n"
     expect run_command("retract A A --by Uapi") == CommandResult {
       exit_code: 1,
@@ -401,7 +430,7 @@ test "a retraction that's repeated, refused or unsigned saves nothing" with scen
 
     expect run_command("retract A D --by Uapi").exit_code == 1
     expect run_command("retract C D --by ' '").exit_code == 2
-    expect Sample.all.map(sample => file_of(sample.id)) == files
+    expect saved_files() == files
   })
 }
 
@@ -409,8 +438,7 @@ test "an animal may have no judgments, and an unknown one is a mistake" with sce
   with_two_rivals(() => {
     write_file("giraffes/records/A (copy).json", file_of("A"))
     expect output_of("judgments F") == "F: 0 judgments\n"
-    expect run_command("judgments Z")
-      == CommandResult { exit_code: 2, stderr: "giraffe: there's no record Z\n" }
+    expect run_command("judgments Z") == unknown("Z")
   })
 }
 
@@ -458,8 +486,7 @@ test "a correction that's a mistake or is already so saves nothing" with scenari
       expect outcome.exit_code == 2 and outcome.stdout == ""
     }
 
-    expect run_command("correct G99 --place Purros")
-      == CommandResult { exit_code: 2, stderr: "giraffe: there's no record G99\n" }
+    expect run_command("correct G99 --place Purros") == unknown("G99")
     expect output_of("correct G17 --note ''") == "Already correct: G17.\n"
     expect file_of("G17") == saved
   })
@@ -749,10 +776,7 @@ test "two commands at once act as if one ran after the other" with scenarios {
 test "of three merges at once that would join two rivals, exactly one is refused" with scenarios {
   with_two_rivals(() => {
     merges = ["same A E --by Uapi", "same E F --by Ndapewa", "same F C --by Tangeni"]
-    exit_codes = simulate(only: [], () => {
-      tasks.map_index(merges.size, index => run_command(merges[index]).exit_code)
-    })
-
+    exit_codes = simulate(only: [], () => exit_codes_at_once(merges))
     expect exit_codes.sorted() == [0, 0, 1]
     expect output_of("count") == "2 giraffes in 6 sightings\n"
     expect output_of("why A C").starts_with("A and C are different animals.")
@@ -762,9 +786,9 @@ test "of three merges at once that would join two rivals, exactly one is refused
 test "merges in a ring neither deadlock nor make a loop" with scenarios {
   with_samples(() => {
     merges = ["same A B --by Uapi", "same B C --by Ndapewa", "same C A --by Tangeni"]
-    outputs =
-      simulate(only: [], () => tasks.map_index(merges.size, index => output_of(merges[index])))
-    expect outputs.count(output => output.starts_with("Merged")) == 2
+    outcomes = simulate(only: [], () => run_at_once(merges))
+    expect outcomes.all(outcome => outcome.exit_code == 0 and outcome.stderr == "")
+    expect outcomes.count(outcome => outcome.stdout.starts_with("Merged")) == 2
     for id in ["A", "B", "C"] {
       expect output_of("history {id}").starts_with("B: 3 sightings\n")
     }
@@ -815,15 +839,13 @@ test "whatever fails during rival merges, the rivals stay apart and each sightin
   set_time_limit(120s)
   with_two_rivals(() => {
     merges = ["same A F --by Uapi", "same F C --by Ndapewa"]
-    exit_codes =
-      simulate(() => tasks.map_index(merges.size, index => run_command(merges[index]).exit_code))
+    exit_codes = simulate(() => exit_codes_at_once(merges))
     power_loss()
 
     expect output_of("why A C").starts_with("A and C are different animals.")
     expect exit_codes[0] != 0 or output_of("history F").starts_with("B:")
     expect exit_codes[1] != 0 or output_of("history F").starts_with("D:")
-    histories = output_of("history")
-    for sample in Sample.all { expect histories.count("  {sample.id}  Hoanib") == 1 }
+    expect_each_sighting_once(output_of("history"))
   })
 }
 
@@ -901,9 +923,7 @@ test "whatever fails as three reviewers work on one animal, nothing that was rep
   set_time_limit(120s)
   with_a_tangle(() => {
     commands = ["retract A C --by Tangeni", "retract F A --by Ndapewa", "same C D --by Uapi"]
-    exit_codes = simulate(
-      () => tasks.map_index(commands.size, index => run_command(commands[index]).exit_code)
-    )
+    exit_codes = simulate(() => exit_codes_at_once(commands))
     power_loss()
 
     is_retracted = output_of("judgments C").contains("Tangeni")
@@ -913,8 +933,7 @@ test "whatever fails as three reviewers work on one animal, nothing that was rep
     expect exit_codes[2] != 0 or output_of("history D").starts_with("B:")
     expect output_of("why F D").starts_with("F and D are different animals.")
     expect output_of("judgments A").count(" is the same as A") == 1
-    histories = output_of("history")
-    for sample in Sample.all { expect histories.count("  {sample.id}  Hoanib") == 1 }
+    expect_each_sighting_once(output_of("history"))
   })
 }
 
@@ -949,36 +968,28 @@ test "whatever fails as a record is corrected twice and split off, all that was 
   set_time_limit(120s)
   with_a_tangle(() => {
     commands = ["correct A --date 2026-12-03", "correct A --note calf", "retract A C --by Tangeni"]
-    exit_codes = simulate(
-      () => tasks.map_index(commands.size, index => run_command(commands[index]).exit_code)
-    )
+    exit_codes = simulate(() => exit_codes_at_once(commands))
     power_loss()
 
     histories = output_of("history")
     expect exit_codes[0] != 0 or histories.contains("  2026-12-03  A  Hoanib")
     expect exit_codes[1] != 0 or histories.contains("  A  Hoanib  calf")
     expect exit_codes[2] != 0 or output_of("history F").starts_with("A: 2 sightings")
-    for sample in Sample.all { expect histories.count("  {sample.id}  Hoanib") == 1 }
+    expect_each_sighting_once(histories)
   })
 }
 
 test "a stray copy of a record is never counted" with scenarios {
   with_samples(() => {
-    saved = read_file("giraffes/records/A.json") else panic("A was added")
+    saved = file_of("A")
     write_file("giraffes/records/A.json~", saved)
     write_file("giraffes/records/.A.json", saved)
     expect output_of("count") == "6 giraffes in 6 sightings\n"
 
     write_file("giraffes/records/A (copy).json", saved)
-    expect run_command("count") == CommandResult {
-      exit_code: 3,
-      stderr: "giraffe: the registry is damaged: record A (copy) has a file whose name isn't an identifier\n",
-    }
+    expect run_command("count")
+      == damaged("record A (copy) has a file whose name isn't an identifier")
   })
-}
-
-fn file_of(id: Str) -> Text {
-  read_file("giraffes/records/{id}.json") else panic("that record was added")
 }
 
 // Keeps a copy of a record's file, and puts it back by hand once the work is done.
@@ -1002,10 +1013,8 @@ test "an old copy of a kept record can't hide a difference from a merge" with sc
     })
 
     files = ids.map(id => file_of(id))
-    expect run_command("same {each("C E", "E C")} --by Uapi") == CommandResult {
-      exit_code: 3,
-      stderr: "giraffe: the registry is damaged: record D forwards to C, which doesn't list it\n",
-    }
+    expect run_command("same {each("C E", "E C")} --by Uapi")
+      == damaged("record D forwards to C, which doesn't list it")
 
     expect ids.map(id => file_of(id)) == files
   })
@@ -1016,10 +1025,8 @@ test "nor can an old copy of a record that's further down the links" with scenar
     _ = output_of("different F A --by Uapi")
     _ = output_of("same A D --by Uapi")
     restoring("B", () => { _ = output_of("same D B --by Uapi") })
-    expect run_command("same B F --by Uapi") == CommandResult {
-      exit_code: 3,
-      stderr: "giraffe: the registry is damaged: record D forwards to B, which doesn't list it\n",
-    }
+    expect run_command("same B F --by Uapi")
+      == damaged("record D forwards to B, which doesn't list it")
   })
 }
 
@@ -1132,10 +1139,7 @@ test "a head count doesn't pass over a merged record whose file is gone" with sc
   with_samples(() => {
     _ = output_of("same A B --by Uapi")
     remove_file("giraffes/records/A.json")
-    expect run_command(each("count", "history", "history B")) == CommandResult {
-      exit_code: 3,
-      stderr: "giraffe: the registry is damaged: record A is missing\n",
-    }
+    expect run_command(each("count", "history", "history B")) == missing("A")
   })
 }
 
@@ -1154,7 +1158,7 @@ fn with_a_lost_link(scene: fn()) {
 
 test "an old copy of a retired record can't leave another in the wrong animal" with scenarios {
   with_a_lost_link(() => {
-    files = Sample.all.map(sample => file_of(sample.id))
+    files = saved_files()
     for arguments in [
       "count",
       "history",
@@ -1164,13 +1168,11 @@ test "an old copy of a retired record can't leave another in the wrong animal" w
       "same C F --by Uapi",
       "correct C --place Purros",
     ] {
-      expect run_command(arguments) == CommandResult {
-        exit_code: 3,
-        stderr: "giraffe: the registry is damaged: record C was merged by a judgment about A, another animal\n",
-      }
+      expect run_command(arguments)
+        == damaged("record C was merged by a judgment about A, another animal")
     }
 
-    expect Sample.all.map(sample => file_of(sample.id)) == files
+    expect saved_files() == files
   })
 }
 
@@ -1415,13 +1417,6 @@ test "records whose lock files are gone are judged as usual" with scenarios {
   })
 }
 
-fn missing(id: Str) -> CommandResult {
-  CommandResult {
-    exit_code: 3,
-    stderr: "giraffe: the registry is damaged: record {id} is missing\n",
-  }
-}
-
 test "a lost record isn't added again, or taken for an unknown one" with scenarios {
   with_two_rivals(() => {
     remove_file("giraffes/records/A.json")
@@ -1429,10 +1424,6 @@ test "a lost record isn't added again, or taken for an unknown one" with scenari
     expect run_command("correct A --place Purros") == missing("A")
     expect run_command("same C A --by Tangeni") == missing("A")
   })
-}
-
-fn saved_files() -> List<Text?> {
-  Sample.all.map(sample => read_file("giraffes/records/{sample.id}.json"))
 }
 
 // Each way to give a command this identifier, apart from `add`.
@@ -1473,10 +1464,6 @@ test "a lost record is missing to every command if another names it, and otherwi
       expect output_of(add) == "Added {lost.id}.\n"
     }
   })
-}
-
-fn unknown(id: Str) -> CommandResult {
-  CommandResult { exit_code: 2, stderr: "giraffe: there's no record {id}\n" }
 }
 
 test "an add that was cut short leaves no lost record" with scenarios {
