@@ -264,8 +264,9 @@ test "why explains two records, and changes nothing" with scenarios {
   })
 }
 
-// The ticket's registry, as the release before this one wrote it.
-fn with_twiga(scene: fn()) {
+// Files in version 1 of the format, which kept a merge's judgment inside its link. Twiga, G52, G60
+// and G61 are matched in a row, and G60 is different from G17. There are no lock files.
+fn with_files_of_version_1(scene: fn()) {
   scenarios.run(main, autostart: false, () => {
     _ = output_of("init")
     for (id, contents) in [
@@ -311,7 +312,7 @@ fn with_twiga(scene: fn()) {
 }
 
 test "an animal's judgments are listed oldest first, whichever file holds them" with scenarios {
-  with_twiga(() => {
+  with_files_of_version_1(() => {
     expect output_of("judgments G61") == """
       Twiga: 4 judgments
         G60 is different from G17  Uapi     2026-12-21  bull and cow
@@ -327,7 +328,7 @@ test "an animal's judgments are listed oldest first, whichever file holds them" 
 
 test "a confirmation and a mistake are retracted, and the true match is then accepted"
     with scenarios {
-  with_twiga(() => {
+  with_files_of_version_1(() => {
     chain = """
       G61 and G52 are the same animal.
         G61 is the same as G60  Uapi     2026-12-29  right flank
@@ -371,7 +372,7 @@ test "a confirmation and a mistake are retracted, and the true match is then acc
 
 test "a retracted judgment is listed for both its records, however often they're judged afresh"
     with scenarios {
-  with_twiga(() => {
+  with_files_of_version_1(() => {
     _ = output_of("retract Twiga G52 --by Uapi --note 'the star is mud'")
     expect output_of("different Twiga G52 --by Uapi").starts_with("Recorded: ")
     _ = output_of("retract G52 Twiga --by Tangeni")
@@ -444,7 +445,7 @@ test "an animal may have no judgments, and an unknown one is a mistake" with sce
 
 test "a sighting in an earlier release's registry is corrected, any number of times"
     with scenarios {
-  with_twiga(() => {
+  with_files_of_version_1(() => {
     expect output_of("correct G52 --place 'Purros canyon' --note 'photo 0412'") == """
       Corrected G52.
         was  2026-12-19  Purros
@@ -479,7 +480,7 @@ test "a sighting in an earlier release's registry is corrected, any number of ti
 }
 
 test "a correction that's a mistake or is already so saves nothing" with scenarios {
-  with_twiga(() => {
+  with_files_of_version_1(() => {
     saved = file_of("G17")
     for options in ["", "--date 2026-02-30", "--place ' '", "--place '' --note calf"] {
       outcome = run_command("correct G17 {options}")
@@ -494,7 +495,7 @@ test "a correction that's a mistake or is already so saves nothing" with scenari
 
 test "a corrected date renames an animal in every answer, and changes no other file"
     with scenarios {
-  with_twiga(() => {
+  with_files_of_version_1(() => {
     others = ["G17", "G52", "G60", "Twiga"]
     files = others.map(id => file_of(id))
     judgments = output_of("judgments Twiga")
@@ -521,9 +522,9 @@ test "a corrected date renames an animal in every answer, and changes no other f
   })
 }
 
-// A registry's files in today's format, spelled out so that a change to that format shows here.
+// Files in version 2 of the format, spelled out so that a change to how it's read shows here.
 // G52 is the same as Twiga and different from G17, and an editor has left a copy of G60.
-fn with_files_of_today(scene: fn()) {
+fn with_files_of_version_2(scene: fn()) {
   scenarios.run(main, autostart: false, () => {
     for (id, fields) in [
       (
@@ -561,8 +562,8 @@ fn with_files_of_today(scene: fn()) {
   })
 }
 
-test "files in today's format are counted, explained, judged and added again" with scenarios {
-  with_files_of_today(() => {
+test "files of version 2 are counted, explained, judged and added again" with scenarios {
+  with_files_of_version_2(() => {
     expect output_of("count") == "3 giraffes in 4 sightings\n"
     expect output_of("why G17 Twiga") == """
       G17 and Twiga are different animals.
@@ -600,7 +601,7 @@ fn histories_of(model: Model) -> Text {
 }
 
 // Runs a retraction, and checks what it prints and its exit code against the model.
-fn retract_in_both(edit model: Model, first: Sample, second: Sample) {
+fn retract_against_model(edit model: Model, first: Sample, second: Sample) {
   were_same = model.are_same(first, second)
   outcome = run_command("retract {first.id} {second.id} --by Uapi")
   answer = model.retract(first, second)
@@ -623,7 +624,7 @@ fn retract_in_both(edit model: Model, first: Sample, second: Sample) {
   }
 }
 
-fn redate_in_both(edit model: Model, sample: Sample, day: Day) {
+fn redate_against_model(edit model: Model, sample: Sample, day: Day) {
   was = model.day(sample)
   model.redate(sample, day)
   expect output_of("correct {sample.id} --date 2027-01-0{day}")
@@ -667,14 +668,14 @@ test "the commands agree with the model" (
         }
         :retract(choice) => {
           step = model.chosen(choice) else continue
-          retract_in_both(edit model, step.second, step.first)
+          retract_against_model(edit model, step.second, step.first)
         }
-        :redate(sample, day) => redate_in_both(edit model, sample, day)
+        :redate(sample, day) => redate_against_model(edit model, sample, day)
       }
     }
 
-    retract_in_both(edit model, first, second)
-    for step in copy model.retracted { retract_in_both(edit model, step.first, step.second) }
+    retract_against_model(edit model, first, second)
+    for step in copy model.retracted { retract_against_model(edit model, step.first, step.second) }
     for sample in Sample.all { expect_judgments(model, sample) }
     expect output_of("history") == histories_of(model)
     expect output_of("count") == "{model.head_count().with_noun("giraffe")} in 6 sightings\n"
@@ -698,7 +699,7 @@ fn command_for_action(edit model: Model, action: Action) -> Text {
 }
 
 // Runs a command on the usual registry, and then on the one that was typed correctly.
-fn run_in_both(arguments: Str) -> (CommandResult, CommandResult) {
+fn run_on_corrected_and_right(arguments: Str) -> (CommandResult, CommandResult) {
   // Judgments are ordered by time, so they mustn't tie in just one of the two.
   _ = tasks.sleep(1s)
   (run_command(arguments), run_command("-r right {arguments}"))
@@ -717,7 +718,7 @@ test "after corrections, every answer is that of a registry which was typed corr
 
     var model = Model {}
     for step in earlier {
-      _ = run_in_both(command_for_action(edit model, :judge(step)))
+      _ = run_on_corrected_and_right(command_for_action(edit model, :judge(step)))
     }
 
     for at, sample in Sample.all { _ = output_of("correct {sample.id} {details[at]}") }
@@ -731,7 +732,7 @@ test "after corrections, every answer is that of a registry which was typed corr
     }
 
     for arguments in commands {
-      (corrected, right) = run_in_both(arguments)
+      (corrected, right) = run_on_corrected_and_right(arguments)
       expect corrected == right and right.stderr == ""
     }
   })
@@ -801,7 +802,7 @@ test "whatever fails, a judgment is made whole or not at all" with scenarios {
   with_two_rivals(() => check_all_or_nothing(command, reads: state_reads))
 }
 
-test "whatever fails, so is a confirmation" with scenarios {
+test "whatever fails, a confirmation is made whole or not at all" with scenarios {
   set_time_limit(120s)
   command = each("same E A --by Uapi", "different B D --by Uapi")
   with_two_rivals(() => {
@@ -872,7 +873,7 @@ test "whatever fails, a retraction is made whole or not at all" with scenarios {
   with_a_tangle(() => check_all_or_nothing("retract C A --by Tangeni", reads: tangle_reads))
 }
 
-test "and so is one that splits nothing" with scenarios {
+test "whatever fails, a retraction that splits nothing is made whole or not at all" with scenarios {
   set_time_limit(120s)
   pair = each("C B", "D F")
   with_a_tangle(() => {
@@ -894,7 +895,7 @@ test "an interrupted retraction doesn't confuse later ones, and a reported one l
 
     expect_judgments(model, :c)
     for (first, second) in [(Sample.b, Sample.c), (:a, :f), (:a, :c)] {
-      retract_in_both(edit model, first, second)
+      retract_against_model(edit model, first, second)
       expect output_of("history") == histories_of(model)
     }
   })
@@ -1020,7 +1021,8 @@ test "an old copy of a kept record can't hide a difference from a merge" with sc
   })
 }
 
-test "nor can an old copy of a record that's further down the links" with scenarios {
+test "an old copy of a record further down the links can't hide a difference from a merge"
+    with scenarios {
   with_samples(() => {
     _ = output_of("different F A --by Uapi")
     _ = output_of("same A D --by Uapi")
@@ -1065,7 +1067,7 @@ test "a difference that an earlier release saved still stands" with scenarios {
   })
 }
 
-test "and it can be retracted from either end" with scenarios {
+test "a difference that an earlier release saved can be retracted from either end" with scenarios {
   with_an_unlisted_difference(() => {
     expect output_of("retract {each("A C", "C A")} --by Uapi").starts_with("Retracted: ")
     expect output_of("retract {each("A C", "C A")} --by Uapi").starts_with("Already retracted: ")
@@ -1176,7 +1178,8 @@ test "an old copy of a retired record can't leave another in the wrong animal" w
   })
 }
 
-test "making the lost judgment again mends that, and repeating the other doesn't" with scenarios {
+test "a lost link is mended by making its judgment again, and not by repeating another"
+    with scenarios {
   with_a_lost_link(() => {
     expect run_command("same A C --by Uapi").exit_code == 3
     expect output_of("same A B --by Uapi") == "Merged: A now forwards to B.\n"
@@ -1305,18 +1308,18 @@ test "deleting a stalled add's lock file loses no sighting" with scenarios {
 }
 
 // One of each kind of command, chosen so that most pairs meet in the tangle's animal or in E.
-table Rival   | command: Str {
-  merge       | "same F E --by Uapi"
-  rival_merge | "same E D --by Ndapewa"
-  difference  | "different E B --by Tangeni"
-  split       | "retract A C --by Tangeni"
-  correction  | "correct A --note calf"
-  redating    | "correct E --date 2027-02-01"
-  addition    | "add G --date 2027-01-03 --place Hoanib"
-  namesake    | "add G --date 2027-01-04 --place Purros"
-  added_again | "add E --date 2027-01-01 --place Hoanib"
-  history     | "history F"
-  head_count  | "count"
+table Contender | command: Str {
+  merge         | "same F E --by Uapi"
+  rival_merge   | "same E D --by Ndapewa"
+  difference    | "different E B --by Tangeni"
+  split         | "retract A C --by Tangeni"
+  correction    | "correct A --note calf"
+  redating      | "correct E --date 2027-02-01"
+  addition      | "add G --date 2027-01-03 --place Hoanib"
+  namesake      | "add G --date 2027-01-04 --place Purros"
+  added_again   | "add E --date 2027-01-01 --place Hoanib"
+  history       | "history F"
+  head_count    | "count"
 }
 
 fn copy_registry(folder: Str) {
@@ -1336,8 +1339,8 @@ const stride = 8
 type FirstStall = Int where 1 <= it <= stride
 
 test "whichever lock files are deleted, two commands act as if one ran after the other" (
-  first: Rival,
-  second: Rival,
+  first: Contender,
+  second: Contender,
   first_stall: FirstStall,
   deleted_before: Sample?,
   spared: Sample?,
@@ -1381,8 +1384,8 @@ test "a lock whose file is deleted still keeps others out, whatever else was und
     with scenarios {
   set_time_limit(120s)
   with_samples(() => {
-    _ = stalling(Rival.addition.command, each(1..=most_file_operations), () => {
-      _ = output_of(Rival.addition.command)
+    _ = stalling(Contender.addition.command, each(1..=most_file_operations), () => {
+      _ = output_of(Contender.addition.command)
       holding_lock("G", () => {
         delete_locks(["G"])
         _ = tasks.sleep(1s)
@@ -1394,9 +1397,9 @@ test "a lock whose file is deleted still keeps others out, whatever else was und
 
 test "an add that gives up waiting for another names a lock, and never the record" with scenarios {
   with_samples(() => {
-    (_, meanwhile) = stalling(Rival.addition.command, each(1..=most_file_operations), () => {
+    (_, meanwhile) = stalling(Contender.addition.command, each(1..=most_file_operations), () => {
       delete_locks(["G"])
-      run_command("--wait 20ms {Rival.addition.command}")
+      run_command("--wait 20ms {Contender.addition.command}")
     })
 
     second = meanwhile else return
@@ -1469,20 +1472,21 @@ test "a lost record is missing to every command if another names it, and otherwi
 test "an add that was cut short leaves no lost record" with scenarios {
   set_time_limit(120s)
   with_two_rivals(() => {
-    _ = simulate(() => run_command(Rival.addition.command))
+    _ = simulate(() => run_command(Contender.addition.command))
     if read_file("giraffes/records/G.json") is not none { return }
     expect run_command("history G") == unknown("G")
-    expect output_of(Rival.namesake.command) == "Added G.\n"
+    expect output_of(Contender.namesake.command) == "Added G.\n"
   })
 }
 
-test "one that's added and merged while a command looks for it isn't a lost record" with scenarios {
+test "a record that's added and merged while a command looks for it isn't taken for lost"
+    with scenarios {
   set_time_limit(120s)
   with_samples(() => {
     write_file("giraffes/locks/G", "")
-    command = each("history G", "why G A", Rival.addition.command)
+    command = each("history G", "why G A", Contender.addition.command)
     (outcome, _) = stalling(command, each(1..=most_file_operations), () => {
-      _ = output_of(Rival.addition.command)
+      _ = output_of(Contender.addition.command)
       _ = output_of("same G A --by Uapi")
     })
 
@@ -1524,7 +1528,7 @@ test "a confirmation is dated after the merge that it relied on" with scenarios 
   })
 }
 
-test "whatever waits for its turn is dated after the wait" with scenarios {
+test "a judgment or a retraction that waits for its turn is dated after the wait" with scenarios {
   with_two_rivals(() => {
     command = each("same A E", "different A E", "different B D", "retract A B", "retract A C")
     typed_on = today()
