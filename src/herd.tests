@@ -1,5 +1,6 @@
+import ./agreement { expect_agreement, judge }
 import ./record { Correction, Link }
-import ./samples { Model, Sample, Step, january, review, sample_herd, seen, standing_in }
+import ./samples { Model, Step, january, review, sample_herd, seen }
 
 fn forwarding(record: Record, to: Id) -> Record { Record { ..record, link: Link { to } } }
 
@@ -66,21 +67,8 @@ test "a record is the same animal as itself" {
 test "judgments agree with the model, and their records read back" (steps: List<Step>) {
   var herd = sample_herd(), model = Model {}
   for step in steps {
-    is_accepted = if step.is_same {
-      herd.merge(step.first.id, step.second.id, review()) is not :refused
-    } else {
-      herd.declare_different(step.first.id, step.second.id, review()) is not :refused
-    }
-
-    expect is_accepted == model.accepts(step)
-    expect herd.head_count() == model.head_count()
-    expect standing_in(herd) == Set.of(model.standing.map(made => made.spelled()))
-    for sample in Sample.all {
-      expect herd.current[sample.id] == model.current(sample)
-      expect herd.name_of(sample.id) == model.name(sample)
-    }
-
-    expect Herd.of(herd.records.values()) == herd
+    judge(edit herd, edit model, step)
+    expect_agreement(herd, model)
   }
 }
 

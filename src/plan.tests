@@ -1,26 +1,6 @@
+import ./agreement { expect_agreement, judge }
 import ./record { Correction, Retraction }
-import ./samples { Action, Model, Sample, Step, january, review, sample_herd, standing_in }
-
-fn expect_agreement(herd: Herd, model: Model) {
-  chain.check_links_are_explained(herd)
-  expect Herd.of(herd.records.values()) == herd
-  expect standing_in(herd) == Set.of(model.standing.map(step => step.spelled()))
-  for sample in Sample.all {
-    expect herd.current[sample.id] == model.current(sample)
-    expect herd.name_of(sample.id) == model.name(sample)
-    expect herd.records[sample.id].sighting.date == january(model.day(sample))
-  }
-}
-
-fn judge(edit herd: Herd, edit model: Model, step: Step) {
-  is_accepted = if step.is_same {
-    herd.merge(step.first.id, step.second.id, review()) is not :refused
-  } else {
-    herd.declare_different(step.first.id, step.second.id, review()) is not :refused
-  }
-
-  expect is_accepted == model.accepts(step)
-}
+import ./samples { Action, Model, Sample, Step, january, review, sample_herd }
 
 // Stops after `crash_at` moves, if there are as many. No move may change an answer.
 fn retract(edit herd: Herd, edit model: Model, step: Step, crash_at: Int?) {

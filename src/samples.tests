@@ -29,11 +29,6 @@ pub fn sample_herd() -> Herd {
   Herd.of(Sample.all.map(sample => seen(sample.id, sample.day)))
 }
 
-pub fn standing_in(herd: Herd) -> Set<(Id, Id, Bool)> {
-  judgments = herd.records.values().flat_map(record => record.judgments())
-  Set.of(judgments.map(judgment => (judgment.from, judgment.to, judgment.is_same)))
-}
-
 pub data Step { is_same: Bool, first: Sample, second: Sample }
 
 pub fn Step.spelled(self) -> (Id, Id, Bool) { (@first.id, @second.id, @is_same) }
