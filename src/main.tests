@@ -1,73 +1,32 @@
 // These tests run the real main on a simulated machine.
 import io
 import json
-import sim
 import system { Disk }
 import tasks
-import time
 import server/scenarios {
   CommandResult, HostProcess, check_all_or_nothing, check_concurrent, main_host, move_clock,
   power_loss, read_file, remove_file, run_command, start_command, write_file,
 }
-import ./locks
 import ./record { Record }
 import ./samples { Action, Day, Model, Sample, Step }
-
-// Runs a command that has to succeed, and returns what it printed.
-fn output_of(arguments: Str) -> Text {
-  outcome = run_command(arguments)
-  expect outcome.exit_code == 0 and outcome.stderr == ""
-  outcome.stdout
+import ./scenarios/helpers {
+  command_for, command_for_action, damaged, exit_codes_at_once, file_of, holding_lock, missing,
+  most_file_operations, output_of, run_at_once, saved_files, stalling, today, unknown,
 }
-
-fn run_at_once(commands: [Str]) -> List<CommandResult> {
-  tasks.map_index(commands.size, index => run_command(commands[index]))
-}
-
-fn exit_codes_at_once(commands: [Str]) -> List<Int> {
-  run_at_once(commands).map(outcome => outcome.exit_code)
-}
-
-// What a command gives for an identifier that was never added.
-fn unknown(id: Str) -> CommandResult {
-  CommandResult { exit_code: 2, stderr: "giraffe: there's no record {id}\n" }
-}
-
-fn damaged(problem: Str) -> CommandResult {
-  CommandResult { exit_code: 3, stderr: "giraffe: the registry is damaged: {problem}\n" }
-}
-
-// What a command gives for a lost record.
-fn missing(id: Str) -> CommandResult { damaged("record {id} is missing") }
-
-// The contents of a record's file, which has to be there.
-fn file_of(id: Str) -> Text {
-  read_file("giraffes/records/{id}.json") else panic("that record was added")
-}
-
-// The contents of each sample's file, or none if it's gone.
-fn saved_files() -> List<Text?> {
-  Sample.all.map(sample => read_file("giraffes/records/{sample.id}.json"))
+import ./scenarios/setups {
+  Contender, state_reads, tangle, tangle_reads, with_a_tangle, with_files_of_version_1,
+  with_samples, with_two_rivals,
 }
 
 fn expect_each_sighting_once(histories: Str) {
   for sample in Sample.all { expect histories.count("  {sample.id}  Hoanib") == 1 }
 }
 
-// Starts with a record for each sample, and no judgments.
-fn with_samples(scene: fn()) {
-  scenarios.run(main, autostart: false, () => {
-    _ = output_of("init")
-    for sample in Sample.all {
-      _ = output_of("add {sample.id} --date 2027-01-0{sample.day} --place Hoanib")
-    }
-
-    scene()
-  })
-}
+// Runs the scene on a machine that has the command, and an empty disk.
+pub fn with_no_registry(scene: fn()) { scenarios.run(main, autostart: false, scene) }
 
 test "a registry has to be made first, and making it again loses nothing" with scenarios {
-  scenarios.run(main, autostart: false, () => {
+  with_no_registry(() => {
     expect run_command("count") == CommandResult {
       exit_code: 2,
       stderr: "giraffe: there's no registry in giraffes. To make one, run init\n",
@@ -82,7 +41,7 @@ test "a registry has to be made first, and making it again loses nothing" with s
 }
 
 test "--registry names another folder" with scenarios {
-  scenarios.run(main, autostart: false, () => {
+  with_no_registry(() => {
     expect output_of("--registry west init") == "The registry is ready.\n"
     expect output_of("--registry west count") == "0 giraffes in 0 sightings\n"
     expect run_command("count").exit_code == 2
@@ -144,8 +103,6 @@ test "whatever fails, a sighting is added or it isn't" with scenarios {
     "count",
   ]))
 }
-
-fn today() -> Text { "{time.date(Clock.now())}" }
 
 test "an indirect merge is refused, with the chain of judgments" with scenarios {
   with_samples(() => {
@@ -261,53 +218,6 @@ test "why explains two records, and changes nothing" with scenarios {
       == "C and A are different animals.\n  C is different from A  Uapi  {today()}\n"
     expect output_of("why A B") == "A and B are undecided.\n"
     expect output_of("count") == "6 giraffes in 6 sightings\n"
-  })
-}
-
-// Files in version 1 of the format, which kept a merge's judgment inside its link. Twiga, G52, G60
-// and G61 are matched in a row, and G60 is different from G17. There are no lock files.
-fn with_files_of_version_1(scene: fn()) {
-  scenarios.run(main, autostart: false, () => {
-    _ = output_of("init")
-    for (id, contents) in [
-      (
-        "G17",
-        `{"id":"G17","sighting":{"date":"2026-11-20","place":"Hoanib river","note":""},`
-          + `"absorbed":[],"differences":{},"opposed_by":["G60"]}`,
-      ),
-      (
-        "G52",
-        `{"id":"G52","sighting":{"date":"2026-12-19","place":"Purros","note":""},`
-          + `"link":{"to":"Twiga","first":"G52","second":"Twiga","review":`
-          + `{"reviewer":"Ndapewa","at":"2026-12-22T08:00:00Z","note":"star on the neck"}},`
-          + `"absorbed":[],"differences":{},"opposed_by":[]}`,
-      ),
-      (
-        "G60",
-        `{"id":"G60","sighting":{"date":"2026-12-20","place":"Purros","note":""},`
-          + `"link":{"to":"Twiga","first":"G60","second":"G52","review":`
-          + `{"reviewer":"Tangeni","at":"2026-12-23T08:00:00Z","note":"torn left ear"}},`
-          + `"absorbed":[],"differences":{"G17":`
-          + `{"reviewer":"Uapi","at":"2026-12-21T08:00:00.000Z","note":"bull and cow"}},`
-          + `"opposed_by":[]}`,
-      ),
-      (
-        "G61",
-        `{"id":"G61","sighting":{"date":"2026-12-28","place":"Sesfontein","note":""},`
-          + `"link":{"to":"Twiga","first":"G61","second":"G60","review":`
-          + `{"reviewer":"Uapi","at":"2026-12-29T08:00:00Z","note":"right flank"}},`
-          + `"absorbed":[],"differences":{},"opposed_by":[]}`,
-      ),
-      (
-        "Twiga",
-        `{"id":"Twiga","sighting":{"date":"2026-11-02","place":"Hoanib river","note":""},`
-          + `"absorbed":["G52","G60","G61"],"differences":{},"opposed_by":[]}`,
-      ),
-    ] {
-      write_file("giraffes/records/{id}.json", contents + "\n")
-    }
-
-    scene()
   })
 }
 
@@ -525,7 +435,7 @@ test "a corrected date renames an animal in every answer, and changes no other f
 // Files in version 2 of the format, spelled out so that a change to how it's read shows here.
 // G52 is the same as Twiga and different from G17, and an editor has left a copy of G60.
 fn with_files_of_version_2(scene: fn()) {
-  scenarios.run(main, autostart: false, () => {
+  with_no_registry(() => {
     for (id, fields) in [
       (
         "Twiga",
@@ -581,10 +491,6 @@ test "files of version 2 are counted, explained, judged and added again" with sc
       == "Recorded: G60 and G52 are different animals.\n"
     expect output_of("add G52 --date 2026-12-19 --place Purros") == "G52 was already added.\n"
   })
-}
-
-fn command_for(step: Step) -> Text {
-  "{if step.is_same { "same" } else { "different" }} {step.first.id} {step.second.id} --by Uapi"
 }
 
 // What `history` should print.
@@ -682,22 +588,6 @@ test "the commands agree with the model" (
   })
 }
 
-// The command for a drawn action. The model is only there to choose a judgment to retract.
-fn command_for_action(edit model: Model, action: Action) -> Text {
-  match action {
-    :judge(step) => {
-      _ = model.accepts(step)
-      command_for(step)
-    }
-    :retract(choice) => {
-      step = model.chosen(choice) else return "count"
-      _ = model.retract(step.first, step.second)
-      "retract {step.second.id} {step.first.id} --by Uapi"
-    }
-    :redate(sample, day) => "correct {sample.id} --date 2027-01-0{day}"
-  }
-}
-
 // Runs a command on the usual registry, and then on the one that was typed correctly.
 fn run_on_corrected_and_right(arguments: Str) -> (CommandResult, CommandResult) {
   // Judgments are ordered by time, so they mustn't tie in just one of the two.
@@ -735,19 +625,6 @@ test "after corrections, every answer is that of a registry which was typed corr
       (corrected, right) = run_on_corrected_and_right(arguments)
       expect corrected == right and right.stderr == ""
     }
-  })
-}
-
-const state_reads: List<Text> = ["history", "why A C", "why B D", "why A E", "why D E"]
-
-// A and C are different, and each has been merged into an earlier record: A into B, and C into D.
-// So E may join either animal, but not both.
-fn with_two_rivals(scene: fn()) {
-  with_samples(() => {
-    _ = output_of("different A C --by Uapi")
-    _ = output_of("same A B --by Uapi")
-    _ = output_of("same C D --by Uapi")
-    scene()
   })
 }
 
@@ -849,24 +726,6 @@ test "whatever fails during rival merges, the rivals stay apart and each sightin
     expect_each_sighting_once(output_of("history"))
   })
 }
-
-// B, C, A and F are matched in a row, and F is different from D. Retracting the middle match takes
-// every kind of move, since both parts have a link to the other and A holds the match of C and B.
-const tangle: List<Step> = [
-  Step { is_same: true, first: :a, second: :c },
-  Step { is_same: true, first: :c, second: :b },
-  Step { is_same: true, first: :f, second: :a },
-  Step { is_same: false, first: :f, second: :d },
-]
-
-fn with_a_tangle(scene: fn()) {
-  with_samples(() => {
-    for step in tangle { _ = output_of(command_for(step)) }
-    scene()
-  })
-}
-
-const tangle_reads: List<Text> = ["history", "judgments B", "judgments F", "why B D"]
 
 test "whatever fails, a retraction is made whole or not at all" with scenarios {
   set_time_limit(120s)
@@ -1001,7 +860,7 @@ fn restoring(id: Str, work: fn()) {
 }
 
 test "an old copy of a kept record can't hide a difference from a merge" with scenarios {
-  scenarios.run(main, autostart: false, () => {
+  with_no_registry(() => {
     _ = output_of("init")
     ids = ["C", "D", "E"]
     for index, id in ids {
@@ -1227,7 +1086,7 @@ test "whichever file is put back, a count that passes agrees with the judgments 
 }
 
 test "a sighting that's added after a failed init survives a power cut" with scenarios {
-  scenarios.run(main, autostart: false, () => {
+  with_no_registry(() => {
     _ = simulate(
       replay: "error(Disk.sync_yielding, 4, failed(other)), late_power_loss(after_failed_sync, 1)",
       () => run_command("init"),
@@ -1242,7 +1101,7 @@ test "however init ended, and whether or not it's run again, an added sighting l
     with scenarios {
   set_time_limit(120s)
   is_run_again = each(true, false)
-  scenarios.run(main, autostart: false, () => {
+  with_no_registry(() => {
     first_run = simulate(() => run_command("init"))
     if is_run_again { _ = output_of("init") }
     if run_command("add A --date 2027-01-03 --place Hoanib").exit_code != 0 {
@@ -1262,18 +1121,6 @@ test "whatever fails, adding a merged record's sighting again loses no judgment"
     _ = simulate(() => run_command("add A --date 2027-01-03 --place Hoanib"))
     expect file_of("A") == saved
   })
-}
-
-// More than any command in these tests makes.
-const most_file_operations = 120
-
-// Stalls a command before one of its file operations, and lets other work go on meanwhile. If that
-// has to wait for the command, the stall ends first. The work's result is none if the command made
-// fewer operations.
-fn stalling<T>(command: Str, operation: Int, work: concurrent fn() -> T) -> (CommandResult, T?) {
-  outcomes = sim.pause_at_file_operation(operation, 200ms, () => run_command(command), _ => work())
-  expect operation < most_file_operations or outcomes.1 is none
-  outcomes
 }
 
 fn delete_locks(ids: [Str]) {
@@ -1305,21 +1152,6 @@ test "deleting a stalled add's lock file loses no sighting" with scenarios {
     expect [first.exit_code, second.exit_code].sorted() == [0, 1]
     expect output_of("history G").contains("Purros") == (second.exit_code == 0)
   })
-}
-
-// One of each kind of command, chosen so that most pairs meet in the tangle's animal or in E.
-table Contender | command: Str {
-  merge         | "same F E --by Uapi"
-  rival_merge   | "same E D --by Ndapewa"
-  difference    | "different E B --by Tangeni"
-  split         | "retract A C --by Tangeni"
-  correction    | "correct A --note calf"
-  redating      | "correct E --date 2027-02-01"
-  addition      | "add G --date 2027-01-03 --place Hoanib"
-  namesake      | "add G --date 2027-01-04 --place Purros"
-  added_again   | "add E --date 2027-01-01 --place Hoanib"
-  history       | "history F"
-  head_count    | "count"
 }
 
 fn copy_registry(folder: Str) {
@@ -1368,14 +1200,6 @@ test "whichever lock files are deleted, two commands act as if one ran after the
       outcomes = [stalled, meanwhile else break] + run_each(folder, reads)
       expect outcomes == in_order or outcomes == reversed
     }
-  })
-}
-
-// Holds a record's lock during the work, as a stalled command would.
-fn holding_lock<T>(id: Id, work: fn() -> T) -> T {
-  main_host().run_function(() => {
-    _held = locks.on_records("giraffes", [id], forever) catch e { panic("can't lock {id}: {e}") }
-    work()
   })
 }
 
