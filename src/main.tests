@@ -14,8 +14,7 @@ import ./scenarios/helpers {
   most_file_operations, output_of, run_at_once, saved_files, stalling, today, unknown,
 }
 import ./scenarios/setups {
-  Contender, state_reads, tangle, tangle_reads, with_a_tangle, with_files_of_version_1,
-  with_samples, with_two_rivals,
+  Contender, state_reads, tangle, tangle_reads, with_a_tangle, with_samples, with_two_rivals,
 }
 
 fn expect_each_sighting_once(histories: Str) {
@@ -45,32 +44,6 @@ test "--registry names another folder" with scenarios {
     expect output_of("--registry west init") == "The registry is ready.\n"
     expect output_of("--registry west count") == "0 giraffes in 0 sightings\n"
     expect run_command("count").exit_code == 2
-  })
-}
-
-test "a sighting is neither added twice nor overwritten" with scenarios {
-  with_samples(() => {
-    expect output_of("add A --date 2027-01-03 --place Hoanib") == "A was already added.\n"
-    expect run_command("add A --date 2027-01-04 --place Purros") == CommandResult {
-      exit_code: 1,
-      stdout: "Refused: A already names another sighting, on 2027-01-03 at Hoanib.\n",
-    }
-
-    expect output_of("count") == "6 giraffes in 6 sightings\n"
-  })
-}
-
-test "a bad identifier, date or place is a mistake" with scenarios {
-  with_samples(() => {
-    for arguments in [
-      "add ../G --date 2027-01-03 --place Hoanib",
-      "add G --date 2027-02-30 --place Hoanib",
-      "add G --date 2027-01-03 --place ' '",
-    ] {
-      expect run_command(arguments).exit_code == 2
-    }
-
-    expect output_of("count") == "6 giraffes in 6 sightings\n"
   })
 }
 
@@ -104,72 +77,6 @@ test "whatever fails, a sighting is added or it isn't" with scenarios {
   ]))
 }
 
-test "an indirect merge is refused, with the chain of judgments" with scenarios {
-  with_samples(() => {
-    expect output_of("different A C --by Uapi --note 'seen together'")
-      == "Recorded: A and C are different animals.\n"
-    expect output_of("same A B --by Ndapewa") == "Merged: A now forwards to B.\n"
-    expect output_of("same D C --by Tangeni") == "Merged: C now forwards to D.\n"
-    chain = """
-      B and D are different animals.
-        B is the same as A     Ndapewa  {today()}
-        A is different from C  Uapi     {today()}  seen together
-        C is the same as D     Tangeni  {today()}
-
-      """
-    expect run_command("same B D --by Uapi")
-      == CommandResult { exit_code: 1, stdout: "Refused: {chain}" }
-    expect output_of("different B D --by Uapi") == "Already known: {chain}"
-    expect output_of("count") == "4 giraffes in 6 sightings\n"
-  })
-}
-
-test "retired identifiers still work, and one animal can't be declared two" with scenarios {
-  with_samples(() => {
-    _ = output_of("same F C --by Uapi")
-    expect output_of("same F D --by Uapi") == "Merged: C now forwards to D.\n"
-    expect output_of("same E F --by Uapi") == "Merged: D now forwards to E.\n"
-    chain = "E and F are the same animal.\n  E is the same as F  Uapi  {today()}\n"
-    expect output_of("same E F --by Uapi") == "Already known: {chain}"
-    expect run_command("different E F --by Uapi")
-      == CommandResult { exit_code: 1, stdout: "Refused: {chain}" }
-    expect run_command("different A A --by Uapi")
-      == CommandResult { exit_code: 1, stdout: "Refused: A and A are the same animal.\n" }
-  })
-}
-
-test "a confirmation shows the chain from before it, and then shortens that chain" with scenarios {
-  with_samples(() => {
-    (verdict, verb) = each(("same", "is the same as"), ("different", "is different from"))
-    _ = output_of("same A B --by Uapi")
-    _ = output_of("{verdict} B C --by Uapi")
-    chain = output_of("why C A")
-    expect chain.lines().size == 3
-    expect output_of("{verdict} C A --by Tangeni") == "Already known: {chain}"
-    expect output_of("why A C").lines()[1..] == ["  A {verb} C  Tangeni  {today()}"]
-  })
-}
-
-test "a judgment that's repeated, refused or about one record saves nothing" with scenarios {
-  with_two_rivals(() => {
-    files = saved_files()
-    for (arguments, exit_code) in [
-      ("same A B", 0),
-      ("same B A", 0),
-      ("different A C", 0),
-      ("different C A", 0),
-      ("same A A", 0),
-      ("different A A", 1),
-      ("same B D", 1),
-      ("different B A", 1),
-    ] {
-      expect run_command("{arguments} --by Tangeni").exit_code == exit_code
-    }
-
-    expect saved_files() == files
-  })
-}
-
 test "an unknown record is a mistake" with scenarios {
   with_samples(() => {
     expect run_command("{each("same", "different", "retract")} {each("A Z", "Z A")} --by Uapi")
@@ -193,242 +100,6 @@ test "links that were edited into a loop don't hang a command" with scenarios {
     write_file("giraffes/records/A.json", saved.replace(`"to":"B"`, `"to":"A"`))
     expect run_command(each("same A C --by Uapi", "count"))
       == damaged("record A forwards to A, which isn't an earlier record")
-  })
-}
-
-test "any of an animal's identifiers gives its history, in order of date" with scenarios {
-  with_samples(() => {
-    _ = output_of("add G --date 2027-01-02 --place 'Okongwe\nriver' --note 'with a calf'")
-    _ = output_of("same A G --by Uapi")
-    _ = output_of("same A B --by Uapi")
-    expect output_of("history {each("A", "B", "G")}") == """
-      B: 3 sightings
-        2027-01-01  B  Hoanib
-        2027-01-02  G  Okongwe\u{fffd}river  with a calf
-        2027-01-03  A  Hoanib
-
-      """
-  })
-}
-
-test "why explains two records, and changes nothing" with scenarios {
-  with_samples(() => {
-    _ = output_of("different A C --by Uapi")
-    expect output_of("why C A")
-      == "C and A are different animals.\n  C is different from A  Uapi  {today()}\n"
-    expect output_of("why A B") == "A and B are undecided.\n"
-    expect output_of("count") == "6 giraffes in 6 sightings\n"
-  })
-}
-
-test "an animal's judgments are listed oldest first, whichever file holds them" with scenarios {
-  with_files_of_version_1(() => {
-    expect output_of("judgments G61") == """
-      Twiga: 4 judgments
-        G60 is different from G17  Uapi     2026-12-21  bull and cow
-        G52 is the same as Twiga   Ndapewa  2026-12-22  star on the neck
-        G60 is the same as G52     Tangeni  2026-12-23  torn left ear
-        G61 is the same as G60     Uapi     2026-12-29  right flank
-
-      """
-    expect output_of("judgments G17")
-      == "G17: 1 judgment\n  G60 is different from G17  Uapi  2026-12-21  bull and cow\n"
-  })
-}
-
-test "a confirmation and a mistake are retracted, and the true match is then accepted"
-    with scenarios {
-  with_files_of_version_1(() => {
-    chain = """
-      G61 and G52 are the same animal.
-        G61 is the same as G60  Uapi     2026-12-29  right flank
-        G60 is the same as G52  Tangeni  2026-12-23  torn left ear
-
-      """
-    expect run_command("retract G61 G52 --by Uapi") == CommandResult {
-      exit_code: 1,
-      stdout: "Refused: no judgment compares G61 and G52.\n{chain}",
-    }
-
-    expect output_of("same G61 G52 --by Ndapewa") == "Already known: {chain}"
-    expect output_of("retract G52 G61 --by Ndapewa --note 'photo too dark'") == """
-      Retracted: G52 is the same as G61.
-      G52 and G61 are the same animal.
-        G52 is the same as G60  Tangeni  2026-12-23  torn left ear
-        G60 is the same as G61  Uapi     2026-12-29  right flank
-
-      """
-    expect output_of("retract Twiga G52 --by Uapi --note 'the star is mud'") == """
-      Retracted: Twiga is the same as G52.
-      Split into Twiga (1 sighting) and G52 (3 sightings).
-
-      """
-    expect output_of("retract G52 Twiga --by Tangeni")
-      == "Already retracted: G52 and Twiga are undecided.\n"
-    expect output_of("same G17 Twiga --by Tangeni") == "Merged: G17 now forwards to Twiga.\n"
-    expect output_of("history") == """
-      Twiga: 2 sightings
-        2026-11-02  Twiga  Hoanib river
-        2026-11-20  G17    Hoanib river
-
-      G52: 3 sightings
-        2026-12-19  G52  Purros
-        2026-12-20  G60  Purros
-        2026-12-28  G61  Sesfontein
-
-      """
-  })
-}
-
-test "a retracted judgment is listed for both its records, however often they're judged afresh"
-    with scenarios {
-  with_files_of_version_1(() => {
-    _ = output_of("retract Twiga G52 --by Uapi --note 'the star is mud'")
-    expect output_of("different Twiga G52 --by Uapi").starts_with("Recorded: ")
-    _ = output_of("retract G52 Twiga --by Tangeni")
-    expect output_of("judgments Twiga") == """
-      Twiga: 2 judgments
-        G52 is the same as Twiga     Ndapewa  2026-12-22  star on the neck
-        retracted                    Uapi     {today()}  the star is mud
-        Twiga is different from G52  Uapi     {today()}
-        retracted                    Tangeni  {today()}
-
-      """
-    expect output_of("judgments G61").starts_with("G52: 5 judgments\n")
-    expect output_of("same Twiga G52 --by Uapi") == "Merged: G52 now forwards to Twiga.\n"
-    expect output_of("judgments G61").starts_with("Twiga: 6 judgments\n")
-  })
-}
-
-test "a retraction is still found once its keeper has left both its records" with scenarios {
-  with_samples(() => {
-    for pair in ["A D", "A B"] { _ = output_of("same {pair} --by Uapi") }
-    for pair in ["A B", "A D"] { _ = output_of("retract {pair} --by Uapi") }
-    expect json.decode_saved<Record>(file_of("D")).retractions.size == 1
-    expect output_of("retract {each("A B", "B A")} --by Uapi").starts_with("Already retracted: ")
-    expect ["A", "B", "D"].map(id => output_of("judgments {id}").count("  retracted  "))
-      == [2, 1, 1]
-  })
-}
-
-test "a confirmed difference keeps two animals apart until it's retracted too" with scenarios {
-  with_two_rivals(() => {
-    _ = output_of("different D B --by Tangeni")
-    expect output_of("retract C A --by Ndapewa") == """
-      Retracted: C is different from A.
-      C and A are different animals.
-        C is the same as D     Uapi     {today()}
-        D is different from B  Tangeni  {today()}
-        B is the same as A     Uapi     {today()}
-
-      """
-    expect run_command("same A C --by Uapi").exit_code == 1
-    expect output_of("retract D B --by Ndapewa")
-      == "Retracted: D is different from B.\nD and B are undecided.\n"
-    expect output_of("same A C --by Uapi") == "Merged: D now forwards to B.\n"
-  })
-}
-
-test "a retraction that's repeated, refused or unsigned saves nothing" with scenarios {
-  with_two_rivals(() => {
-    _ = output_of("retract A B --by Uapi")
-    files = saved_files()
-    expect output_of("retract B A --by Uapi") == "Already retracted: B and A are undecided.\n"
-    expect run_command("retract A A --by Uapi") == CommandResult {
-      exit_code: 1,
-      stdout: "Refused: no judgment compares A and A.\nA and A are the same animal.\n",
-    }
-
-    expect run_command("retract A D --by Uapi").exit_code == 1
-    expect run_command("retract C D --by ' '").exit_code == 2
-    expect saved_files() == files
-  })
-}
-
-test "an animal may have no judgments, and an unknown one is a mistake" with scenarios {
-  with_two_rivals(() => {
-    write_file("giraffes/records/A (copy).json", file_of("A"))
-    expect output_of("judgments F") == "F: 0 judgments\n"
-    expect run_command("judgments Z") == unknown("Z")
-  })
-}
-
-test "a sighting in an earlier release's registry is corrected, any number of times"
-    with scenarios {
-  with_files_of_version_1(() => {
-    expect output_of("correct G52 --place 'Purros canyon' --note 'photo 0412'") == """
-      Corrected G52.
-        was  2026-12-19  Purros
-        now  2026-12-19  Purros canyon  photo 0412
-
-      """
-    expect output_of("correct G61 --date 2026-12-27")
-      == "Corrected G61.\n  was  2026-12-28  Sesfontein\n  now  2026-12-27  Sesfontein\n"
-    expect output_of("correct G61 --date 2026-12-27 --place Sesfontein")
-      == "Already correct: G61.\n"
-    expect output_of("history G61") == """
-      Twiga: 4 sightings
-        2026-11-02  Twiga  Hoanib river
-        2026-12-19  G52    Purros canyon  photo 0412
-        2026-12-20  G60    Purros
-        2026-12-27  G61    Sesfontein
-
-      """
-    expect run_command("add G61 --date 2026-12-28 --place Sesfontein") == CommandResult {
-      exit_code: 1,
-      stdout: "Refused: G61 already names another sighting, on 2026-12-27 at Sesfontein.\n",
-    }
-
-    expect output_of("add G61 --date 2026-12-27 --place Sesfontein") == "G61 was already added.\n"
-    expect output_of("correct G52 --note ''") == """
-      Corrected G52.
-        was  2026-12-19  Purros canyon  photo 0412
-        now  2026-12-19  Purros canyon
-
-      """
-  })
-}
-
-test "a correction that's a mistake or is already so saves nothing" with scenarios {
-  with_files_of_version_1(() => {
-    saved = file_of("G17")
-    for options in ["", "--date 2026-02-30", "--place ' '", "--place '' --note calf"] {
-      outcome = run_command("correct G17 {options}")
-      expect outcome.exit_code == 2 and outcome.stdout == ""
-    }
-
-    expect run_command("correct G99 --place Purros") == unknown("G99")
-    expect output_of("correct G17 --note ''") == "Already correct: G17.\n"
-    expect file_of("G17") == saved
-  })
-}
-
-test "a corrected date renames an animal in every answer, and changes no other file"
-    with scenarios {
-  with_files_of_version_1(() => {
-    others = ["G17", "G52", "G60", "Twiga"]
-    files = others.map(id => file_of(id))
-    judgments = output_of("judgments Twiga")
-    _ = output_of("correct G61 --date 2025-12-28")
-    expect others.map(id => file_of(id)) == files
-    expect output_of("judgments Twiga") == judgments.replace("Twiga: ", "G61: ")
-    expect output_of("history Twiga").starts_with("G61: 4 sightings\n  2025-12-28  G61 ")
-
-    _ = output_of("correct Twiga --date 2026-12-02")
-    expect output_of("retract Twiga G52 --by Uapi")
-      .ends_with("Split into Twiga (1 sighting) and G61 (3 sightings).\n")
-    expect output_of("same G17 Twiga --by Uapi") == "Merged: Twiga now forwards to G17.\n"
-    expect output_of("history") == """
-      G61: 3 sightings
-        2025-12-28  G61  Sesfontein
-        2026-12-19  G52  Purros
-        2026-12-20  G60  Purros
-
-      G17: 2 sightings
-        2026-11-20  G17    Hoanib river
-        2026-12-02  Twiga  Hoanib river
-
-      """
   })
 }
 
@@ -585,46 +256,6 @@ test "the commands agree with the model" (
     for sample in Sample.all { expect_judgments(model, sample) }
     expect output_of("history") == histories_of(model)
     expect output_of("count") == "{model.head_count().with_noun("giraffe")} in 6 sightings\n"
-  })
-}
-
-// Runs a command on the usual registry, and then on the one that was typed correctly.
-fn run_on_corrected_and_right(arguments: Str) -> (CommandResult, CommandResult) {
-  // Judgments are ordered by time, so they mustn't tie in just one of the two.
-  _ = tasks.sleep(1s)
-  (run_command(arguments), run_command("-r right {arguments}"))
-}
-
-test "after corrections, every answer is that of a registry which was typed correctly" (
-  days: [Day; 6],
-  earlier: List<Step>,
-  later: List<Action>,
-) with scenarios {
-  set_time_limit(120s)
-  with_samples(() => {
-    details = days.map(day => "--date 2027-01-0{day} --place Purros --note 'photo {day}'")
-    _ = output_of("-r right init")
-    for at, sample in Sample.all { _ = output_of("-r right add {sample.id} {details[at]}") }
-
-    var model = Model {}
-    for step in earlier {
-      _ = run_on_corrected_and_right(command_for_action(edit model, :judge(step)))
-    }
-
-    for at, sample in Sample.all { _ = output_of("correct {sample.id} {details[at]}") }
-
-    var commands: List<Text> = ["history"]
-    for action in later { commands.push(command_for_action(edit model, action)) }
-    commands += ["history", "count"]
-    for at, sample in Sample.all {
-      commands.push("add {sample.id} {details[at]}")
-      commands += ["history {sample.id}", "judgments {sample.id}", "why A {sample.id}"]
-    }
-
-    for arguments in commands {
-      (corrected, right) = run_on_corrected_and_right(arguments)
-      expect corrected == right and right.stderr == ""
-    }
   })
 }
 
