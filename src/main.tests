@@ -8,11 +8,12 @@ import server/scenarios {
   power_loss, read_file, remove_file, run_command, start_command, write_file,
 }
 import ./record { Record }
-import ./samples { Action, Day, Model, Sample, Step }
+import ./samples { Action, Model, Sample, Step }
 import ./scenarios/helpers {
   command_for, command_for_action, damaged, exit_codes_at_once, file_of, holding_lock, missing,
   most_file_operations, output_of, run_at_once, saved_files, stalling, today, unknown,
 }
+import ./scenarios/model { expect_judgments, histories_of, retract_against_model }
 import ./scenarios/setups {
   Contender, state_reads, tangle, tangle_reads, with_a_tangle, with_samples, with_two_rivals,
 }
@@ -100,162 +101,6 @@ test "links that were edited into a loop don't hang a command" with scenarios {
     write_file("giraffes/records/A.json", saved.replace(`"to":"B"`, `"to":"A"`))
     expect run_command(each("same A C --by Uapi", "count"))
       == damaged("record A forwards to A, which isn't an earlier record")
-  })
-}
-
-// Files in version 2 of the format, spelled out so that a change to how it's read shows here.
-// G52 is the same as Twiga and different from G17, and an editor has left a copy of G60.
-fn with_files_of_version_2(scene: fn()) {
-  with_no_registry(() => {
-    for (id, fields) in [
-      (
-        "Twiga",
-        `"id":"Twiga","sighting":{"date":"2026-11-02","place":"Hoanib river","note":""},`
-          + `"absorbed":["G52"],"matches":[],"differences":{},"opposed_by":[]`,
-      ),
-      (
-        "G17",
-        `"id":"G17","sighting":{"date":"2026-11-20","place":"Hoanib river","note":""},`
-          + `"absorbed":[],"matches":[],"differences":{},"opposed_by":["G52"]`,
-      ),
-      (
-        "G52",
-        `"id":"G52","sighting":{"date":"2026-12-19","place":"Purros","note":""},`
-          + `"link":{"to":"Twiga"},"absorbed":[],"matches":[{"first":"G52","second":"Twiga",`
-          + `"review":{"reviewer":"Ndapewa","at":"2026-12-22T08:00:00Z",`
-          + `"note":"star on the neck"}}],"differences":{"G17":`
-          + `{"reviewer":"Uapi","at":"2026-12-21T08:00:00Z","note":"bull and cow"}},`
-          + `"opposed_by":[]`,
-      ),
-      (
-        "G60",
-        `"id":"G60","sighting":{"date":"2026-12-20","place":"Purros","note":""},`
-          + `"absorbed":[],"matches":[],"differences":{},"opposed_by":[]`,
-      ),
-    ] {
-      contents = `{"stet_version":2,` + fields + `,"retractions":[],"retracted_in":[]}`
-      write_file("giraffes/records/{id}.json", contents + "\n")
-      write_file("giraffes/locks/{id}", "")
-    }
-
-    write_file("giraffes/records/G60.json~", file_of("G60"))
-    scene()
-  })
-}
-
-test "files of version 2 are counted, explained, judged and added again" with scenarios {
-  with_files_of_version_2(() => {
-    expect output_of("count") == "3 giraffes in 4 sightings\n"
-    expect output_of("why G17 Twiga") == """
-      G17 and Twiga are different animals.
-        G17 is different from G52  Uapi     2026-12-21  bull and cow
-        G52 is the same as Twiga   Ndapewa  2026-12-22  star on the neck
-
-      """
-    expect run_command("different Twiga G52 --by Tangeni") == CommandResult {
-      exit_code: 1,
-      stdout: "Refused: Twiga and G52 are the same animal.\n"
-        + "  Twiga is the same as G52  Ndapewa  2026-12-22  star on the neck\n",
-    }
-
-    expect output_of("different G60 G52 --by Tangeni")
-      == "Recorded: G60 and G52 are different animals.\n"
-    expect output_of("add G52 --date 2026-12-19 --place Purros") == "G52 was already added.\n"
-  })
-}
-
-// What `history` should print.
-fn histories_of(model: Model) -> Text {
-  by_day = Sample.all.sorted_by(sample => model.day(sample))
-  by_day
-    .filter(sample => model.name(sample) == sample.id)
-    .map(earliest => {
-      animal = by_day.filter(sample => model.are_same(sample, earliest))
-      rows = animal.map(sample => "  2027-01-0{model.day(sample)}  {sample.id}  Hoanib\n")
-      "{earliest.id}: {animal.size.with_noun("sighting")}\n{rows.join("")}"
-    })
-    .join("\n")
-}
-
-// Runs a retraction, and checks what it prints and its exit code against the model.
-fn retract_against_model(edit model: Model, first: Sample, second: Sample) {
-  were_same = model.are_same(first, second)
-  outcome = run_command("retract {first.id} {second.id} --by Uapi")
-  answer = model.retract(first, second)
-  why = output_of("why {first.id} {second.id}")
-  expect outcome.exit_code == if answer == :refused { 1 } else { 0 }
-  expect outcome.stdout == match answer {
-    :refused => "Refused: no judgment compares {first.id} and {second.id}.\n{why}"
-    :already_retracted => "Already retracted: {why}"
-    :retracted => {
-      verb = if were_same { "is the same as" } else { "is different from" }
-      parts = [first, second].map(sample => {
-        size = Sample.all.count(other => model.are_same(sample, other))
-        "{model.name(sample)} ({size.with_noun("sighting")})"
-      })
-
-      is_split = were_same and not model.are_same(first, second)
-      sequel = if is_split { "Split into {parts.join(" and ")}.\n" } else { why }
-      "Retracted: {first.id} {verb} {second.id}.\n{sequel}"
-    }
-  }
-}
-
-fn redate_against_model(edit model: Model, sample: Sample, day: Day) {
-  was = model.day(sample)
-  model.redate(sample, day)
-  expect output_of("correct {sample.id} --date 2027-01-0{day}")
-    == if day == was {
-      "Already correct: {sample.id}.\n"
-    } else {
-      "Corrected {sample.id}.\n  was  2027-01-0{was}  Hoanib\n  now  2027-01-0{day}  Hoanib\n"
-    }
-}
-
-// Checks that `judgments` has just the model's rows for this sample's animal, in any order.
-fn expect_judgments(model: Model, sample: Sample) {
-  about = (model.standing + model.retracted).filter(step => {
-    model.are_same(step.first, sample) or model.are_same(step.second, sample)
-  })
-
-  lines = output_of("judgments {sample.id}").lines().map(line => copy line)
-  expect lines[0] == "{model.name(sample)}: {about.size.with_noun("judgment")}"
-  rows = lines[1..].map(line => copy line.trim().cut_text("  ").0)
-  expected = about.map(step => {
-    "{step.first.id} {if step.is_same { "is the same as" } else { "is different from" }} {step.second.id}"
-  })
-
-  expect rows.filter(row => row != "retracted").sorted() == expected.sorted()
-  expect rows.count(row => row == "retracted") == model.retracted.count(step => about.has(step))
-}
-
-test "the commands agree with the model" (
-  steps: List<Step>,
-  actions: List<Action>,
-  first: Sample,
-  second: Sample,
-) with scenarios {
-  set_time_limit(120s)
-  with_samples(() => {
-    var model = Model {}
-    for action in steps.map(step => Action.judge(step)) + actions {
-      match action {
-        :judge(step) => {
-          expect run_command(command_for(step)).exit_code == if model.accepts(step) { 0 } else { 1 }
-        }
-        :retract(choice) => {
-          step = model.chosen(choice) else continue
-          retract_against_model(edit model, step.second, step.first)
-        }
-        :redate(sample, day) => redate_against_model(edit model, sample, day)
-      }
-    }
-
-    retract_against_model(edit model, first, second)
-    for step in copy model.retracted { retract_against_model(edit model, step.first, step.second) }
-    for sample in Sample.all { expect_judgments(model, sample) }
-    expect output_of("history") == histories_of(model)
-    expect output_of("count") == "{model.head_count().with_noun("giraffe")} in 6 sightings\n"
   })
 }
 
@@ -533,35 +378,6 @@ test "an old copy of a corrected record takes back the correction, and damages n
     })
 
     expect output_of("history") == histories
-  })
-}
-
-// The first release didn't list a difference in its second record.
-fn with_an_unlisted_difference(scene: fn()) {
-  with_samples(() => {
-    write_file(
-      "giraffes/records/A.json",
-      `{"id":"A","sighting":{"date":"2027-01-03","place":"Hoanib","note":""},"absorbed":[],`
-        + `"differences":{"C":{"reviewer":"Uapi","at":"2027-01-06T08:00:00Z","note":""}}}`,
-    )
-    _ = output_of("same A B --by Uapi")
-    _ = output_of("same C D --by Uapi")
-    scene()
-  })
-}
-
-test "a difference that an earlier release saved still stands" with scenarios {
-  with_an_unlisted_difference(() => {
-    expect run_command("same {each("B D", "D B")} --by Uapi").exit_code == 1
-    expect output_of("judgments {each("B", "D")}").contains("  A is different from C  Uapi")
-  })
-}
-
-test "a difference that an earlier release saved can be retracted from either end" with scenarios {
-  with_an_unlisted_difference(() => {
-    expect output_of("retract {each("A C", "C A")} --by Uapi").starts_with("Retracted: ")
-    expect output_of("retract {each("A C", "C A")} --by Uapi").starts_with("Already retracted: ")
-    expect output_of("same B D --by Uapi") == "Merged: D now forwards to B.\n"
   })
 }
 
