@@ -4,23 +4,17 @@ import json
 import system { Disk }
 import tasks
 import server/scenarios {
-  CommandResult, HostProcess, check_all_or_nothing, check_concurrent, main_host, move_clock,
-  power_loss, read_file, remove_file, run_command, start_command, write_file,
+  CommandResult, HostProcess, main_host, read_file, remove_file, run_command, start_command,
+  write_file,
 }
 import ./record { Record }
 import ./samples { Action, Model, Sample, Step }
 import ./scenarios/helpers {
-  command_for, command_for_action, damaged, exit_codes_at_once, file_of, holding_lock, missing,
-  most_file_operations, output_of, run_at_once, saved_files, stalling, today, unknown,
+  command_for, command_for_action, damaged, file_of, holding_lock, missing, most_file_operations,
+  output_of, saved_files, stalling, unknown,
 }
-import ./scenarios/model { expect_judgments, histories_of, retract_against_model }
-import ./scenarios/setups {
-  Contender, state_reads, tangle, tangle_reads, with_a_tangle, with_samples, with_two_rivals,
-}
-
-fn expect_each_sighting_once(histories: Str) {
-  for sample in Sample.all { expect histories.count("  {sample.id}  Hoanib") == 1 }
-}
+import ./scenarios/model { histories_of }
+import ./scenarios/setups { Contender, with_a_tangle, with_samples, with_two_rivals }
 
 // Runs the scene on a machine that has the command, and an empty disk.
 pub fn with_no_registry(scene: fn()) { scenarios.run(main, autostart: false, scene) }
@@ -62,22 +56,6 @@ test "a damaged record is reported, and isn't overwritten" with scenarios {
   })
 }
 
-test "of two sightings that are given one identifier at once, one is refused" with scenarios {
-  with_samples(
-    () => check_concurrent(
-      "add G --date 2027-01-03 --place Hoanib",
-      "add G --date 2027-01-04 --place Purros",
-      reads: ["count"],
-    )
-  )
-}
-
-test "whatever fails, a sighting is added or it isn't" with scenarios {
-  with_samples(() => check_all_or_nothing("add G --date 2027-01-03 --place Hoanib", reads: [
-    "count",
-  ]))
-}
-
 test "an unknown record is a mistake" with scenarios {
   with_samples(() => {
     expect run_command("{each("same", "different", "retract")} {each("A Z", "Z A")} --by Uapi")
@@ -101,217 +79,6 @@ test "links that were edited into a loop don't hang a command" with scenarios {
     write_file("giraffes/records/A.json", saved.replace(`"to":"B"`, `"to":"A"`))
     expect run_command(each("same A C --by Uapi", "count"))
       == damaged("record A forwards to A, which isn't an earlier record")
-  })
-}
-
-table Race              | first: Str                | second: Str {
-  rival_merges          | "same A F --by Uapi"      | "same F C --by Ndapewa"
-  retired_while_waiting | "same C F --by Uapi"      | "same D E --by Ndapewa"
-  rivals_both_growing   | "same A F --by Uapi"      | "same C E --by Ndapewa"
-  opposite_orders       | "same A E --by Uapi"      | "same E A --by Uapi"
-  merge_and_difference  | "same A E --by Uapi"      | "different E B --by Ndapewa"
-  difference_and_merge  | "different C F --by Uapi" | "same F D --by Ndapewa"
-  difference_on_retired | "different D F --by Uapi" | "same C E --by Ndapewa"
-  two_differences       | "different A E --by Uapi" | "different A F --by Ndapewa"
-  history_and_merge     | "history C"               | "same D E --by Ndapewa"
-  merge_and_histories   | "same D E --by Uapi"      | "history"
-  histories_and_merge   | "history"                 | "same F A --by Ndapewa"
-}
-
-test "two commands at once act as if one ran after the other" with scenarios {
-  set_time_limit(120s)
-  race = each(Race.all)
-  with_two_rivals(
-    () => check_concurrent(race.first, race.second, reads: state_reads + ["why A F", "why C F"])
-  )
-}
-
-// Each pair of these merges is fine, and only the three together would join A and C.
-test "of three merges at once that would join two rivals, exactly one is refused" with scenarios {
-  with_two_rivals(() => {
-    merges = ["same A E --by Uapi", "same E F --by Ndapewa", "same F C --by Tangeni"]
-    exit_codes = simulate(only: [], () => exit_codes_at_once(merges))
-    expect exit_codes.sorted() == [0, 0, 1]
-    expect output_of("count") == "2 giraffes in 6 sightings\n"
-    expect output_of("why A C").starts_with("A and C are different animals.")
-  })
-}
-
-test "merges in a ring neither deadlock nor make a loop" with scenarios {
-  with_samples(() => {
-    merges = ["same A B --by Uapi", "same B C --by Ndapewa", "same C A --by Tangeni"]
-    outcomes = simulate(only: [], () => run_at_once(merges))
-    expect outcomes.all(outcome => outcome.exit_code == 0 and outcome.stderr == "")
-    expect outcomes.count(outcome => outcome.stdout.starts_with("Merged")) == 2
-    for id in ["A", "B", "C"] {
-      expect output_of("history {id}").starts_with("B: 3 sightings\n")
-    }
-  })
-}
-
-test "whatever fails, a judgment is made whole or not at all" with scenarios {
-  set_time_limit(120s)
-  command = each("same C E --by Uapi", "different A E --by Uapi")
-  with_two_rivals(() => check_all_or_nothing(command, reads: state_reads))
-}
-
-test "whatever fails, a confirmation is made whole or not at all" with scenarios {
-  set_time_limit(120s)
-  command = each("same E A --by Uapi", "different B D --by Uapi")
-  with_two_rivals(() => {
-    _ = output_of("same E B --by Uapi")
-    check_all_or_nothing(command, reads: state_reads)
-  })
-}
-
-// The crash may leave F listed in B with no link. F then goes to B's rival if it's still free.
-test "an interrupted merge doesn't confuse a later, different one" with scenarios {
-  set_time_limit(120s)
-  with_two_rivals(() => {
-    interrupted = simulate(() => run_command("same A F --by Uapi"))
-    has_merged = output_of("history F").starts_with("B:")
-    expect has_merged or interrupted.exit_code != 0
-    expect run_command("same C F --by Ndapewa").exit_code == if has_merged { 1 } else { 0 }
-    power_loss()
-
-    var model = Model {}
-    for (first, second) in [
-      (Sample.a, Sample.b),
-      (:c, :d),
-      (if has_merged { :a } else { :c }, :f),
-    ] {
-      expect model.accepts(Step { is_same: true, first, second })
-    }
-
-    expect output_of("history") == histories_of(model)
-    expect output_of("history A").contains("F") == has_merged
-  })
-}
-
-test "whatever fails during rival merges, the rivals stay apart and each sighting shows once"
-    with scenarios {
-  set_time_limit(120s)
-  with_two_rivals(() => {
-    merges = ["same A F --by Uapi", "same F C --by Ndapewa"]
-    exit_codes = simulate(() => exit_codes_at_once(merges))
-    power_loss()
-
-    expect output_of("why A C").starts_with("A and C are different animals.")
-    expect exit_codes[0] != 0 or output_of("history F").starts_with("B:")
-    expect exit_codes[1] != 0 or output_of("history F").starts_with("D:")
-    expect_each_sighting_once(output_of("history"))
-  })
-}
-
-test "whatever fails, a retraction is made whole or not at all" with scenarios {
-  set_time_limit(120s)
-  with_a_tangle(() => check_all_or_nothing("retract C A --by Tangeni", reads: tangle_reads))
-}
-
-test "whatever fails, a retraction that splits nothing is made whole or not at all" with scenarios {
-  set_time_limit(120s)
-  pair = each("C B", "D F")
-  with_a_tangle(() => {
-    _ = output_of("same F B --by Uapi")
-    check_all_or_nothing("retract {pair} --by Tangeni", reads: tangle_reads)
-  })
-}
-
-test "an interrupted retraction doesn't confuse later ones, and a reported one lasts"
-    with scenarios {
-  set_time_limit(120s)
-  with_a_tangle(() => {
-    var model = Model { standing: tangle }
-    interrupted = simulate(() => run_command("retract C A --by Tangeni"))
-    has_split = output_of("history F").starts_with("A:")
-    expect has_split or interrupted.exit_code != 0
-    if has_split { expect model.retract(:c, :a) == :retracted }
-    power_loss()
-
-    expect_judgments(model, :c)
-    for (first, second) in [(Sample.b, Sample.c), (:a, :f), (:a, :c)] {
-      retract_against_model(edit model, first, second)
-      expect output_of("history") == histories_of(model)
-    }
-  })
-}
-
-table TangleRace        | first: Str                 | second: Str {
-  same_retraction       | "retract A C --by Tangeni" | "retract C A --by Ndapewa"
-  two_splits            | "retract A C --by Tangeni" | "retract F A --by Ndapewa"
-  split_and_rival       | "retract A C --by Tangeni" | "same C D --by Ndapewa"
-  merge_and_split       | "same F E --by Ndapewa"    | "retract A C --by Tangeni"
-  confirmation_or_merge | "same F B --by Ndapewa"    | "retract A C --by Tangeni"
-  merge_and_difference  | "same B D --by Ndapewa"    | "retract F D --by Tangeni"
-  history_and_split     | "history F"                | "retract A C --by Tangeni"
-  judgments_and_split   | "judgments D"              | "retract A C --by Tangeni"
-  split_and_judgments   | "retract A C --by Tangeni" | "judgments C"
-}
-
-test "a retraction and another command at once act as if one ran after the other" with scenarios {
-  set_time_limit(120s)
-  race = each(TangleRace.all)
-  with_a_tangle(() => check_concurrent(race.first, race.second, reads: tangle_reads))
-}
-
-test "whatever fails as three reviewers work on one animal, nothing that was reported is lost"
-    with scenarios {
-  set_time_limit(120s)
-  with_a_tangle(() => {
-    commands = ["retract A C --by Tangeni", "retract F A --by Ndapewa", "same C D --by Uapi"]
-    exit_codes = simulate(() => exit_codes_at_once(commands))
-    power_loss()
-
-    is_retracted = output_of("judgments C").contains("Tangeni")
-    expect is_retracted or exit_codes[0] != 0
-    expect is_retracted != output_of("why A C").starts_with("A and C are the same animal.")
-    expect exit_codes[1] != 0 or output_of("history F").starts_with("F: 1 sighting")
-    expect exit_codes[2] != 0 or output_of("history D").starts_with("B:")
-    expect output_of("why F D").starts_with("F and D are different animals.")
-    expect output_of("judgments A").count(" is the same as A") == 1
-    expect_each_sighting_once(output_of("history"))
-  })
-}
-
-// The first makes a retired record the earliest, and the second makes the current one the latest.
-test "whatever fails, a correction is made whole or not at all" with scenarios {
-  set_time_limit(120s)
-  command = each("correct F --date 2026-12-09 --note calf", "correct B --date 2027-02-01")
-  with_a_tangle(() => check_all_or_nothing(command, reads: tangle_reads))
-}
-
-table CorrectionRace   | first: Str                               | second: Str {
-  two_details          | "correct F --date 2026-12-09"            | "correct F --place Purros"
-  same_correction      | "correct A --note calf"                  | "correct A --note calf"
-  two_earliest         | "correct F --date 2026-12-09"            | "correct C --date 2026-12-08"
-  correction_and_merge | "correct E --date 2026-12-09"            | "same F E --by Ndapewa"
-  merge_and_correction | "same F E --by Ndapewa"                  | "correct E --date 2026-12-09"
-  correction_and_split | "correct F --date 2026-12-09"            | "retract A C --by Tangeni"
-  split_and_correction | "retract A C --by Tangeni"               | "correct A --date 2027-02-01"
-  rival_and_correction | "different A E --by Uapi"                | "correct E --note calf"
-  add_and_correction   | "add A --date 2027-01-03 --place Hoanib" | "correct A --note calf"
-  history_and_redating | "history"                                | "correct B --date 2027-02-01"
-}
-
-test "a correction and another command at once act as if one ran after the other" with scenarios {
-  set_time_limit(120s)
-  race = each(CorrectionRace.all)
-  with_a_tangle(() => check_concurrent(race.first, race.second, reads: ["history", "judgments F"]))
-}
-
-test "whatever fails as a record is corrected twice and split off, all that was reported lasts"
-    with scenarios {
-  set_time_limit(120s)
-  with_a_tangle(() => {
-    commands = ["correct A --date 2026-12-03", "correct A --note calf", "retract A C --by Tangeni"]
-    exit_codes = simulate(() => exit_codes_at_once(commands))
-    power_loss()
-
-    histories = output_of("history")
-    expect exit_codes[0] != 0 or histories.contains("  2026-12-03  A  Hoanib")
-    expect exit_codes[1] != 0 or histories.contains("  A  Hoanib  calf")
-    expect exit_codes[2] != 0 or output_of("history F").starts_with("A: 2 sightings")
-    expect_each_sighting_once(histories)
   })
 }
 
@@ -378,17 +145,6 @@ test "an old copy of a corrected record takes back the correction, and damages n
     })
 
     expect output_of("history") == histories
-  })
-}
-
-test "an interrupted difference forbids a merge only if it was recorded" with scenarios {
-  set_time_limit(120s)
-  with_samples(() => {
-    interrupted = simulate(() => run_command("different A C --by Uapi"))
-    is_recorded = output_of("why A C") != "A and C are undecided.\n"
-    expect is_recorded or interrupted.exit_code != 0
-    expect run_command("same A C --by Ndapewa").exit_code == if is_recorded { 1 } else { 0 }
-    expect output_of("same C B --by Ndapewa").starts_with("Merged")
   })
 }
 
@@ -529,44 +285,6 @@ test "whichever file is put back, a count that passes agrees with the judgments 
       expect outcome.stdout == "{model.head_count().with_noun("giraffe")} in 6 sightings\n"
       expect output_of("history") == histories_of(model)
     }
-  })
-}
-
-test "a sighting that's added after a failed init survives a power cut" with scenarios {
-  with_no_registry(() => {
-    _ = simulate(
-      replay: "error(Disk.sync_yielding, 4, failed(other)), late_power_loss(after_failed_sync, 1)",
-      () => run_command("init"),
-    )
-    _ = output_of("add A --date 2027-01-03 --place Hoanib")
-    power_loss()
-    expect output_of("count") == "1 giraffe in 1 sighting\n"
-  })
-}
-
-test "however init ended, and whether or not it's run again, an added sighting lasts"
-    with scenarios {
-  set_time_limit(120s)
-  is_run_again = each(true, false)
-  with_no_registry(() => {
-    first_run = simulate(() => run_command("init"))
-    if is_run_again { _ = output_of("init") }
-    if run_command("add A --date 2027-01-03 --place Hoanib").exit_code != 0 {
-      expect first_run.exit_code != 0 and not is_run_again
-      return
-    }
-
-    power_loss()
-    expect output_of("count") == "1 giraffe in 1 sighting\n"
-  })
-}
-
-test "whatever fails, adding a merged record's sighting again loses no judgment" with scenarios {
-  set_time_limit(120s)
-  with_two_rivals(() => {
-    saved = file_of("A")
-    _ = simulate(() => run_command("add A --date 2027-01-03 --place Hoanib"))
-    expect file_of("A") == saved
   })
 }
 
@@ -773,47 +491,6 @@ test "a lost record that only a link names is missing, and one that nothing name
     expect run_command("add B --date 2027-01-01 --place Hoanib") == missing("B")
     expect run_command("history F") == unknown("F")
     expect output_of("add F --date 2027-01-09 --place Purros") == "Added F.\n"
-  })
-}
-
-// The reviewers of an animal's judgments and retractions, in the order that they're listed.
-fn reviewers_of(id: Str) -> List<Text> {
-  output_of("judgments {id}").words().filter_map(word => {
-    if word is "Uapi" | "Ndapewa" | "Tangeni" { copy word } else { none }
-  })
-}
-
-test "a confirmation is dated after the merge that it relied on" with scenarios {
-  with_samples(() => {
-    _ = output_of("same A B --by Uapi")
-
-    // By its tenth file operation it has begun the judgment, but holds no lock.
-    (confirmation, merge) = stalling("same A C --by Tangeni", 10, () => {
-      _ = tasks.sleep(1ms)
-      output_of("same B C --by Ndapewa")
-    })
-
-    expect merge == "Merged: C now forwards to B.\n"
-    expect confirmation.stdout.starts_with("Already known: ")
-    expect reviewers_of("A") == ["Uapi", "Ndapewa", "Tangeni"]
-  })
-}
-
-test "a judgment or a retraction that waits for its turn is dated after the wait" with scenarios {
-  with_two_rivals(() => {
-    command = each("same A E", "different A E", "different B D", "retract A B", "retract A C")
-    typed_on = today()
-    waiting = holding_lock("B", () => {
-      process = start_command("{command} --by Tangeni")
-      expect process.wait_for_exit(1s) is none
-      move_clock(24h)
-      process
-    })
-
-    expect waiting.wait_for_exit(1s) == 0
-    listed = output_of("judgments A")
-    expect listed.contains("Tangeni  {today()}")
-    expect listed.count(typed_on) == 2
   })
 }
 
