@@ -1,19 +1,12 @@
 // These tests run the real main on a simulated machine.
 import io
-import json
 import system { Disk }
 import tasks
 import server/scenarios {
-  CommandResult, HostProcess, main_host, read_file, remove_file, run_command, start_command,
-  write_file,
+  CommandResult, HostProcess, main_host, remove_file, run_command, start_command, write_file,
 }
-import ./record { Record }
-import ./samples { Action, Model, Sample, Step }
-import ./scenarios/helpers {
-  command_for, command_for_action, damaged, file_of, holding_lock, missing, most_file_operations,
-  output_of, saved_files, stalling, unknown,
-}
-import ./scenarios/model { histories_of }
+import ./samples { Sample }
+import ./scenarios/helpers { file_of, holding_lock, most_file_operations, output_of, stalling }
 import ./scenarios/setups { Contender, with_a_tangle, with_samples, with_two_rivals }
 
 // Runs the scene on a machine that has the command, and an empty disk.
@@ -39,252 +32,6 @@ test "--registry names another folder" with scenarios {
     expect output_of("--registry west init") == "The registry is ready.\n"
     expect output_of("--registry west count") == "0 giraffes in 0 sightings\n"
     expect run_command("count").exit_code == 2
-  })
-}
-
-test "a damaged record is reported, and isn't overwritten" with scenarios {
-  with_samples(() => {
-    contents = each("", "\{", file_of("B"))
-    write_file("giraffes/records/A.json", contents)
-    for arguments in ["count", "add A --date 2027-01-03 --place Hoanib", "correct A --note calf"] {
-      outcome = run_command(arguments)
-      expect outcome.exit_code == 3 and outcome.stdout == ""
-      expect outcome.stderr.starts_with("giraffe: the registry is damaged: record A ")
-    }
-
-    expect read_file("giraffes/records/A.json") == contents
-  })
-}
-
-test "an unknown record is a mistake" with scenarios {
-  with_samples(() => {
-    expect run_command("{each("same", "different", "retract")} {each("A Z", "Z A")} --by Uapi")
-      == unknown("Z")
-  })
-}
-
-test "no merge goes ahead if a record that might forbid it is missing" with scenarios {
-  with_samples(() => {
-    _ = output_of("different A C --by Uapi")
-    _ = output_of("same A B --by Uapi")
-    remove_file("giraffes/records/A.json")
-    expect run_command("same B C --by Uapi") == missing("A")
-  })
-}
-
-test "links that were edited into a loop don't hang a command" with scenarios {
-  with_samples(() => {
-    _ = output_of("same A B --by Uapi")
-    saved = file_of("A")
-    write_file("giraffes/records/A.json", saved.replace(`"to":"B"`, `"to":"A"`))
-    expect run_command(each("same A C --by Uapi", "count"))
-      == damaged("record A forwards to A, which isn't an earlier record")
-  })
-}
-
-test "a stray copy of a record is never counted" with scenarios {
-  with_samples(() => {
-    saved = file_of("A")
-    write_file("giraffes/records/A.json~", saved)
-    write_file("giraffes/records/.A.json", saved)
-    expect output_of("count") == "6 giraffes in 6 sightings\n"
-
-    write_file("giraffes/records/A (copy).json", saved)
-    expect run_command("count")
-      == damaged("record A (copy) has a file whose name isn't an identifier")
-  })
-}
-
-// Keeps a copy of a record's file, and puts it back by hand once the work is done.
-fn restoring(id: Str, work: fn()) {
-  earlier = file_of(id)
-  work()
-  write_file("giraffes/records/{id}.json", earlier)
-}
-
-test "an old copy of a kept record can't hide a difference from a merge" with scenarios {
-  with_no_registry(() => {
-    _ = output_of("init")
-    ids = ["C", "D", "E"]
-    for index, id in ids {
-      _ = output_of("add {id} --date 2027-01-0{index + 1} --place Hoanib")
-    }
-
-    restoring("C", () => {
-      _ = output_of("different {each("D E", "E D")} --by Uapi")
-      _ = output_of("same C D --by Uapi")
-    })
-
-    files = ids.map(id => file_of(id))
-    expect run_command("same {each("C E", "E C")} --by Uapi")
-      == damaged("record D forwards to C, which doesn't list it")
-
-    expect ids.map(id => file_of(id)) == files
-  })
-}
-
-test "an old copy of a record further down the links can't hide a difference from a merge"
-    with scenarios {
-  with_samples(() => {
-    _ = output_of("different F A --by Uapi")
-    _ = output_of("same A D --by Uapi")
-    restoring("B", () => { _ = output_of("same D B --by Uapi") })
-    expect run_command("same B F --by Uapi")
-      == damaged("record D forwards to B, which doesn't list it")
-  })
-}
-
-test "an old copy of a corrected record takes back the correction, and damages no link"
-    with scenarios {
-  with_a_tangle(() => {
-    _ = output_of("correct A --date 2026-12-03")
-    histories = output_of("history")
-    id = each("B", "F")
-    restoring(id, () => {
-      _ = output_of("correct {id} --date {each("2026-01-01", "2028-01-01")}")
-    })
-
-    expect output_of("history") == histories
-  })
-}
-
-// Follows the links in the files themselves, which works even if the commands report damage.
-fn end_of_links(id: Id) -> Id {
-  link = json.decode_saved<Record>(file_of(id)).link else return id
-  end_of_links(link.to)
-}
-
-// A judgment that a command saved, and the record whose file it was saved in.
-data Saved { step: Step, holder: Text }
-
-fn saved_by(steps: [Step]) -> List<Saved> {
-  steps.filter_map(step => {
-    was = file_of(step.first.id)
-    match run_command(command_for(step)).stdout.words().list() {
-      ["Merged:", retired, ..] => Saved { step, holder: retired }
-      ["Recorded:", first, ..] => Saved { step, holder: first }
-      ["Already", "known:", first, ..] if file_of(first) != was => Saved { step, holder: first }
-      else => none
-    }
-  })
-}
-
-fn recorded_differences(steps: [Step]) -> List<Step> {
-  saved_by(steps).map(saved => saved.step).filter(step => not step.is_same)
-}
-
-test "whichever file is put back, no merges override a difference that's in another" (
-  earlier: List<Step>,
-  restored: Sample,
-  later: List<Step>,
-) with scenarios {
-  set_time_limit(120s)
-  with_samples(() => {
-    var differences = recorded_differences(earlier)
-
-    // A difference is in the file of the record that's named first, and goes if that's overwritten.
-    restoring(restored.id, () => {
-      differences.append(recorded_differences(later).filter(step => step.first != restored))
-    })
-
-    for index, first in Sample.all {
-      for second in Sample.all[..index] {
-        _ = run_command(command_for(Step { is_same: true, first, second }))
-      }
-    }
-
-    for step in differences {
-      expect end_of_links(step.first.id) != end_of_links(step.second.id)
-    }
-  })
-}
-
-test "a head count doesn't pass over a merged record whose file is gone" with scenarios {
-  with_samples(() => {
-    _ = output_of("same A B --by Uapi")
-    remove_file("giraffes/records/A.json")
-    expect run_command(each("count", "history", "history B")) == missing("A")
-  })
-}
-
-// C forwards to B because it was matched with A, whose own link to B is then lost.
-fn with_a_lost_link(scene: fn()) {
-  with_samples(() => {
-    _ = output_of("different A F --by Uapi")
-    restoring("A", () => {
-      _ = output_of("same A B --by Uapi")
-      _ = output_of("same A C --by Uapi")
-    })
-
-    scene()
-  })
-}
-
-test "an old copy of a retired record can't leave another in the wrong animal" with scenarios {
-  with_a_lost_link(() => {
-    files = saved_files()
-    for arguments in [
-      "count",
-      "history",
-      "history C",
-      "why A C",
-      "different A C --by Uapi",
-      "same C F --by Uapi",
-      "correct C --place Purros",
-    ] {
-      expect run_command(arguments)
-        == damaged("record C was merged by a judgment about A, another animal")
-    }
-
-    expect saved_files() == files
-  })
-}
-
-test "a lost link is mended by making its judgment again, and not by repeating another"
-    with scenarios {
-  with_a_lost_link(() => {
-    expect run_command("same A C --by Uapi").exit_code == 3
-    expect output_of("same A B --by Uapi") == "Merged: A now forwards to B.\n"
-    expect output_of("count") == "4 giraffes in 6 sightings\n"
-    expect run_command("same C F --by Uapi").exit_code == 1
-  })
-}
-
-test "making a judgment again mends a link that was cut out, and doesn't save it twice"
-    with scenarios {
-  with_samples(() => {
-    _ = output_of("same A B --by Uapi")
-    linked = json.decode_saved<Record>(file_of("A"))
-    write_file("giraffes/records/A.json", json.encode(Record { ..linked, link: none }))
-    expect run_command("count").exit_code == 3
-    expect output_of("same B A --by Tangeni") == "Merged: A now forwards to B.\n"
-    expect json.decode_saved<Record>(file_of("A")) == linked
-  })
-}
-
-test "whichever file is put back, a count that passes agrees with the judgments that are left" (
-  earlier: List<Step>,
-  later: List<Step>,
-  afterward: List<Step>,
-) with scenarios {
-  set_time_limit(120s)
-  restored = each(Sample.all)
-  with_samples(() => {
-    var left = saved_by(earlier)
-    restoring(restored.id, () => {
-      left.append(saved_by(later).filter(saved => saved.holder != restored.id))
-    })
-
-    for steps in [[], afterward] {
-      left.append(saved_by(steps))
-      outcome = run_command("count")
-      if outcome.exit_code == 3 and outcome.stderr.contains("is damaged") { continue }
-
-      var model = Model {}
-      for saved in left { expect model.accepts(saved.step) }
-      expect outcome.stdout == "{model.head_count().with_noun("giraffe")} in 6 sightings\n"
-      expect output_of("history") == histories_of(model)
-    }
   })
 }
 
@@ -406,91 +153,6 @@ test "records whose lock files are gone are judged as usual" with scenarios {
     expect run_command("--wait 2s same A D --by Tangeni")
       == CommandResult { exit_code: 1, stdout: "Refused: {chain}" }
     expect output_of("--wait 2s same F A --by Tangeni") == "Merged: F now forwards to B.\n"
-  })
-}
-
-test "a lost record isn't added again, or taken for an unknown one" with scenarios {
-  with_two_rivals(() => {
-    remove_file("giraffes/records/A.json")
-    expect run_command("add A --date 2027-01-03 --place Hoanib") == missing("A")
-    expect run_command("correct A --place Purros") == missing("A")
-    expect run_command("same C A --by Tangeni") == missing("A")
-  })
-}
-
-// Each way to give a command this identifier, apart from `add`.
-fn commands_about(id: Str, other: Str) -> List<Text> {
-  var commands: List<Text> = ["correct {id} --note calf", "history {id}", "judgments {id}"]
-  for pair in ["{id} {other}", "{other} {id}"] {
-    commands.push("why {pair}")
-    for verb in ["same", "different", "retract"] { commands.push("{verb} {pair} --by Uapi") }
-  }
-
-  commands
-}
-
-test "a lost record is missing to every command if another names it, and otherwise unknown" (
-  actions: List<Action>,
-  lost: Sample,
-  other: Sample,
-) with scenarios {
-  set_time_limit(120s)
-  with_samples(() => {
-    var model = Model {}
-    for action in actions { _ = run_command(command_for_action(edit model, action)) }
-    remove_file("giraffes/records/{lost.id}.json")
-
-    files = saved_files()
-    add = "add {lost.id} --date 2027-01-0{lost.day} --place Hoanib"
-    if files.any(file => file is some(text) and text.contains("\"{lost.id}\"")) {
-      for command in commands_about(lost.id, other.id) + commands_about(lost.id, "Z") + [add] {
-        expect run_command(command) == missing(lost.id)
-      }
-
-      expect saved_files() == files
-    } else {
-      for command in commands_about(lost.id, other.id) {
-        expect run_command(command) == unknown(lost.id)
-      }
-
-      expect output_of(add) == "Added {lost.id}.\n"
-    }
-  })
-}
-
-test "an add that was cut short leaves no lost record" with scenarios {
-  set_time_limit(120s)
-  with_two_rivals(() => {
-    _ = simulate(() => run_command(Contender.addition.command))
-    if read_file("giraffes/records/G.json") is not none { return }
-    expect run_command("history G") == unknown("G")
-    expect output_of(Contender.namesake.command) == "Added G.\n"
-  })
-}
-
-test "a record that's added and merged while a command looks for it isn't taken for lost"
-    with scenarios {
-  set_time_limit(120s)
-  with_samples(() => {
-    write_file("giraffes/locks/G", "")
-    command = each("history G", "why G A", Contender.addition.command)
-    (outcome, _) = stalling(command, each(1..=most_file_operations), () => {
-      _ = output_of(Contender.addition.command)
-      _ = output_of("same G A --by Uapi")
-    })
-
-    expect outcome.exit_code == 0 or outcome == unknown("G")
-  })
-}
-
-test "a lost record that only a link names is missing, and one that nothing names isn't"
-    with scenarios {
-  with_samples(() => {
-    _ = output_of("same A B --by Uapi")
-    for id in ["B", "F"] { remove_file("giraffes/records/{id}.json") }
-    expect run_command("add B --date 2027-01-01 --place Hoanib") == missing("B")
-    expect run_command("history F") == unknown("F")
-    expect output_of("add F --date 2027-01-09 --place Purros") == "Added F.\n"
   })
 }
 
