@@ -1,6 +1,5 @@
 #!/usr/bin/env python3
 """Runs the commands that README.md gives for looking after a registry, just as they're written."""
-import contextlib
 import fcntl
 import json
 import os
@@ -8,16 +7,13 @@ import random
 import re
 import shutil
 import signal
-import subprocess
-import tempfile
 import textwrap
 import time
 from pathlib import Path
 
+from helpers import finish, holding, new_registry, shell, start, start_shell, wait_until_locked
+
 README = (Path(__file__).resolve().parent.parent / "README.md").read_text()
-TOP = os.getcwd()
-os.symlink(os.environ["PROGRAM"], "giraffe")
-os.environ["PATH"] = f"{TOP}:{os.environ['PATH']}"
 
 
 def commands_under(heading):
@@ -27,68 +23,22 @@ def commands_under(heading):
     return [textwrap.dedent(block) for block in re.findall(r"(?:^    .*\n)+", section[1], re.M)]
 
 
-def start(script, **variables):
-    return subprocess.Popen(
-        ["sh", "-ec", script],
-        env=os.environ | variables,
-        stdout=subprocess.PIPE,
-        stderr=subprocess.STDOUT,
-        text=True,
-    )
-
-
-def finish(process, exit_code=0):
-    output, _ = process.communicate(timeout=120)
-    assert process.returncode == exit_code, (process.args, process.returncode, output)
-    return output
-
-
-def run(script, exit_code=0, **variables):
-    return finish(start(script, **variables), exit_code)
-
-
-def new_registry(ids):
-    os.chdir(tempfile.mkdtemp(dir=TOP))
-    run("giraffe init")
-    for day, id in enumerate(ids, 1):
-        run(f"giraffe add {id} --date 2027-01-{day:02} --place Hoanib")
-
-
-@contextlib.contextmanager
-def holding(path, how=fcntl.LOCK_EX):
-    descriptor = os.open(path, os.O_RDONLY)
-    try:
-        fcntl.flock(descriptor, how)
-        yield
-    finally:
-        os.close(descriptor)
-
-
-def wait_until_locked(path):
-    deadline = time.monotonic() + 60
-    with contextlib.suppress(BlockingIOError):
-        while True:
-            with holding(path, fcntl.LOCK_EX | fcntl.LOCK_NB):
-                assert time.monotonic() < deadline, f"nobody locked {path}"
-            time.sleep(0.01)
-
-
 def a_suspended_count_is_found():
     list_locks, show_process = commands_under("When a command waits")
     new_registry("AB")
     with holding("giraffes/records", fcntl.LOCK_SH):
-        count = start("exec giraffe count")
+        count = start("count")
         wait_until_locked("giraffes/locks")
         count.send_signal(signal.SIGSTOP)
         os.waitid(os.P_PID, count.pid, os.WSTOPPED)
     try:
-        assert run("giraffe --wait 50ms history A", exit_code=4).endswith(" giraffes/locks/\n")
+        assert shell("giraffe --wait 50ms history A", exit_code=4).endswith(" giraffes/locks/\n")
 
         # The kernel's list may skip or repeat a lock while other tests take and release theirs.
-        listings = [start(list_locks).communicate()[0] for _ in range(5)]
+        listings = [start_shell(list_locks).communicate()[0] for _ in range(5)]
         [row] = {row for listing in listings for row in listing.splitlines()}
         assert row.split() == [str(count.pid), "giraffe", os.path.abspath("giraffes/locks")]
-        assert re.search(r" T\S* +giraffe count$", run(show_process, PID=str(count.pid)))
+        assert re.search(r" T\S* +giraffe count$", shell(show_process, PID=str(count.pid)))
     finally:
         count.send_signal(signal.SIGCONT)
     assert finish(count) == "2 giraffes in 2 sightings\n"
@@ -96,35 +46,35 @@ def a_suspended_count_is_found():
 
 def answers(ids):
     commands = ["count", "history"] + [f"judgments {id}" for id in ids]
-    return run(";".join(f"giraffe {command}" for command in commands))
+    return shell(";".join(f"giraffe {command}" for command in commands))
 
 
 def a_restored_backup_answers_as_the_registry_did():
     [back_up], [restore] = commands_under("Backing up"), commands_under("Restoring a backup")
     new_registry("ABC")
-    run("giraffe different B C --by Uapi")
+    shell("giraffe different B C --by Uapi")
     earlier = answers("ABC")
 
     # A backup that isn't there, or was never finished, replaces nothing.
-    run(restore, exit_code=2)
-    run("flock() { mkdir backup/unfinished; false; }\n" + back_up, exit_code=1)
-    run(restore, exit_code=2)
+    shell(restore, exit_code=2)
+    shell("flock() { mkdir backup/unfinished; false; }\n" + back_up, exit_code=1)
+    shell(restore, exit_code=2)
     assert answers("ABC") == earlier
     shutil.rmtree("backup")
 
-    run(back_up)
-    run("giraffe add D --date 2027-01-04 --place Hoanib; giraffe same A D --by Uapi")
-    run(back_up, exit_code=1)
+    shell(back_up)
+    shell("giraffe add D --date 2027-01-04 --place Hoanib; giraffe same A D --by Uapi")
+    shell(back_up, exit_code=1)
     os.chmod("giraffes/records", 0o2775)
-    run(restore)
+    shell(restore)
     assert answers("ABC") == earlier
     assert os.stat("giraffes/records").st_mode & 0o7777 == 0o2775
-    run("giraffe history D", exit_code=2)
+    shell("giraffe history D", exit_code=2)
 
     shutil.rmtree("giraffes")
-    run(restore)
+    shell(restore)
     os.rename("giraffes/records/B.json", "B.json")
-    assert run("giraffe history B", exit_code=3).endswith("record B is missing\n")
+    assert shell("giraffe history B", exit_code=3).endswith("record B is missing\n")
     os.rename("B.json", "giraffes/records/B.json")
     assert answers("ABC") == earlier
 
@@ -132,15 +82,15 @@ def a_restored_backup_answers_as_the_registry_did():
 def a_command_that_waits_through_a_restore_sees_only_the_backup():
     [back_up], [restore] = commands_under("Backing up"), commands_under("Restoring a backup")
     new_registry("ABC")
-    run(back_up)
-    run("giraffe add D --date 2027-01-04 --place Hoanib")
+    shell(back_up)
+    shell("giraffe add D --date 2027-01-04 --place Hoanib")
     with holding("giraffes/locks"):
-        merge = start("exec giraffe same A D --by Uapi")
+        merge = start_shell("exec giraffe same A D --by Uapi")
         time.sleep(0.3)
         merge.send_signal(signal.SIGSTOP)
         os.waitid(os.P_PID, merge.pid, os.WSTOPPED)
     try:
-        run(restore)
+        shell(restore)
     finally:
         merge.send_signal(signal.SIGCONT)
     assert finish(merge, exit_code=2) == "giraffe: there's no record D\n"
@@ -148,14 +98,14 @@ def a_command_that_waits_through_a_restore_sees_only_the_backup():
 
 def a_backup_amid_merges_and_deleted_locks_is_of_one_moment():
     [back_up] = commands_under("Backing up")
-    new_registry("")
+    new_registry()
     ids = [f"G{number:04}" for number in range(2000)]
     for id in ids:
         record = {"id": id, "sighting": {"date": "2027-01-05", "place": "Hoanib"}}
         Path(f"giraffes/records/{id}.json").write_text(json.dumps(record))
         Path(f"giraffes/locks/{id}").touch()
 
-    reviewer = start(
+    reviewer = start_shell(
         f"""set -- {" ".join(ids)}
         while [ $# != 0 ] && [ ! -e stop ]; do
           giraffe same $1 $2 --by Uapi > /dev/null
@@ -165,10 +115,10 @@ def a_backup_amid_merges_and_deleted_locks_is_of_one_moment():
     )
     try:
         for _ in range(5):
-            run(back_up)
-            merged = re.findall(r"^(\w+): 2 sightings", run("giraffe -r backup history"), re.M)
+            shell(back_up)
+            merged = re.findall(r"^(\w+): 2 sightings", shell("giraffe -r backup history"), re.M)
             assert merged == ids[::2][: len(merged)]
-            assert run("giraffe -r backup count").endswith(" in 2,000 sightings\n")
+            assert shell("giraffe -r backup count").endswith(" in 2,000 sightings\n")
             shutil.rmtree("backup")
     finally:
         Path("stop").touch()
@@ -183,7 +133,7 @@ UNEXPLAINED = "Merges that don't add up"
 
 def take_step(heading, number, **variables):
     [functions] = commands_under("Mending")
-    return run(functions + commands_under(heading)[number], **variables)
+    return shell(functions + commands_under(heading)[number], **variables)
 
 
 def mend(dates):
@@ -191,7 +141,7 @@ def mend(dates):
     rows = re.findall(r"^\| `(.*)`(.*) \| \[(.*)\]\(.*\) \|$", README, re.M)
     clashes = []
     for _ in range(50):
-        count = start("giraffe count")
+        count = start_shell("giraffe count")
         message = count.communicate()[0].strip()
         if count.returncode == 0:
             return clashes
@@ -209,9 +159,9 @@ def mend(dates):
 
 
 def let_the_difference_stand(pair):
-    while "the same animal" in (chain := run('giraffe why "$X" "$Y"', **pair)):
+    while "the same animal" in (chain := shell('giraffe why "$X" "$Y"', **pair)):
         first, second = re.search(r"(\w+) is the same as (\w+)", chain).groups()
-        run(f"giraffe retract {first} {second} --by Tangeni")
+        shell(f"giraffe retract {first} {second} --by Tangeni")
     take_step(CLASH, 1, **pair)
 
 
@@ -220,7 +170,7 @@ def record_file(id):
 
 
 def judge(*judgments):
-    run(";".join(f"giraffe {judgment} --by Uapi" for judgment in judgments))
+    shell(";".join(f"giraffe {judgment} --by Uapi" for judgment in judgments))
 
 
 def staff_choose_which_judgment_stands(earlier, later):
@@ -232,10 +182,10 @@ def staff_choose_which_judgment_stands(earlier, later):
     differences = {id: json.loads(record_file(id).read_text())["differences"] for id in "ABC"}
 
     [pair] = mend({})
-    assert "are the same animal" in run('giraffe why "$X" "$Y"', **pair)
+    assert "are the same animal" in shell('giraffe why "$X" "$Y"', **pair)
     let_the_difference_stand(pair)
-    run('giraffe same "$X" "$Y" --by Uapi', exit_code=1, **pair)
-    assert run("giraffe count").endswith(" in 3 sightings\n")
+    shell('giraffe same "$X" "$Y" --by Uapi', exit_code=1, **pair)
+    assert shell("giraffe count").endswith(" in 3 sightings\n")
     for id in "ABC":
         assert json.loads(record_file(id).read_text())["differences"] == differences[id]
 
@@ -243,19 +193,19 @@ def staff_choose_which_judgment_stands(earlier, later):
 def a_lost_record_is_entered_again_with_its_judgments():
     new_registry("ABC")
     judge("same A B", "different B C")
-    earlier = run("giraffe history")
+    earlier = shell("giraffe history")
     record_file("B").unlink()
     mend({"B": "2027-01-02"})
     clues = sorted(take_step(LOST, 1, Y="B").splitlines())
     assert clues == ["different B C", "same B A"]
     judge(*clues)
-    assert run("giraffe history") == earlier
+    assert shell("giraffe history") == earlier
 
 
 def a_lost_current_record_gets_its_animal_back_even_if_its_date_was_corrected():
     new_registry("ABC")
     judge("same B A", "same C B")
-    run("giraffe correct A --date 2027-01-09")
+    shell("giraffe correct A --date 2027-01-09")
     earlier = answers("ABC")
     record_file("A").unlink()
     mend({"A": "2027-01-09"})
@@ -265,11 +215,11 @@ def a_lost_current_record_gets_its_animal_back_even_if_its_date_was_corrected():
 def a_link_to_a_later_record_is_set_aside():
     new_registry("ABC")
     judge("same B A")
-    run("rm giraffes/*/A*; giraffe add A --date 2027-01-09 --place Hoanib")
+    shell("rm giraffes/*/A*; giraffe add A --date 2027-01-09 --place Hoanib")
     mend({})
     [match] = json.loads(Path("B.merges").read_text())["matches"]
     judge(f"same {match['first']} {match['second']}")
-    assert run("giraffe count") == "2 giraffes in 3 sightings\n"
+    assert shell("giraffe count") == "2 giraffes in 3 sightings\n"
 
 
 def text_of_all_files():
@@ -283,7 +233,7 @@ def any_lost_or_old_files_are_mended(seed):
     for number in range(40):
         verb = chance.choice(["same"] * 3 + ["different"] * 2 + ["retract"] * 5)
         first, second = chance.sample(ids, 2)
-        run(f"giraffe {verb} {first} {second} --by R{number} || [ $? = 1 ]")
+        shell(f"giraffe {verb} {first} {second} --by R{number} || [ $? = 1 ]")
         for id in ids:
             copies[id].append(record_file(id).read_text())
 
@@ -306,9 +256,9 @@ def any_lost_or_old_files_are_mended(seed):
     for pair in clashes:
         let_the_difference_stand(pair)
     for pair in clashes:
-        run('giraffe same "$X" "$Y" --by Uapi', exit_code=1, **pair)
+        shell('giraffe same "$X" "$Y" --by Uapi', exit_code=1, **pair)
     assert reviewers() == left, seed
-    shown = re.findall(r"^  (\S+)  (\w)  Hoanib$", run("giraffe history"), re.M)
+    shown = re.findall(r"^  (\S+)  (\w)  Hoanib$", shell("giraffe history"), re.M)
     assert sorted(shown) == [(date, id) for id, date in dates.items()], seed
     answers(dates.keys())
 

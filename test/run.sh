@@ -24,3 +24,8 @@ expect 0 'Added A.' add A --date 2027-01-03 --place Hoanib
 longest=$(printf '%0200d' 7)
 expect 0 Added add "$longest" --date 2027-01-04 --place Hoanib
 expect 0 '2 giraffes in 2 sightings' count
+
+# The limits in package.stet have to let it save in a registry that's named on the command line.
+expect 0 ready -r west init
+for id in A B; do expect 0 Added -r west add "$id" --date 2027-01-03 --place Purros; done
+expect 0 Merged -r west same A B --by Uapi
