@@ -11,7 +11,10 @@ import textwrap
 import time
 from pathlib import Path
 
-from helpers import finish, holding, new_registry, shell, start, start_shell, wait_until_locked
+from helpers import (
+    finish, holding, new_registry, record_file, shell, start, start_shell, wait_until_locked,
+    write_record,
+)
 
 README = (Path(__file__).resolve().parent.parent / "README.md").read_text()
 
@@ -101,9 +104,7 @@ def a_backup_amid_merges_and_deleted_locks_is_of_one_moment():
     new_registry()
     ids = [f"G{number:04}" for number in range(2000)]
     for id in ids:
-        record = {"id": id, "sighting": {"date": "2027-01-05", "place": "Hoanib"}}
-        Path(f"giraffes/records/{id}.json").write_text(json.dumps(record))
-        Path(f"giraffes/locks/{id}").touch()
+        write_record(id)
 
     reviewer = start_shell(
         f"""set -- {" ".join(ids)}
@@ -163,10 +164,6 @@ def let_the_difference_stand(pair):
         first, second = re.search(r"(\w+) is the same as (\w+)", chain).groups()
         shell(f"giraffe retract {first} {second} --by Tangeni")
     take_step(CLASH, 1, **pair)
-
-
-def record_file(id):
-    return Path(f"giraffes/records/{id}.json")
 
 
 def judge(*judgments):
