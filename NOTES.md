@@ -16,7 +16,7 @@
 8. After a correction, every answer is the one that typing the sighting correctly in the first place
    would have given. No other sighting changes, and no judgment or retraction does.
 9. A sound registry is never reported as damaged.
-10. The documented steps for backing up, restoring and mending work as written.
+10. The steps in docs/upkeep.md for backing up, restoring and mending work as written.
 
 ## Other rules
 - An identifier is case-sensitive, and has 1 to 200 ASCII letters, digits, dots, dashes or

@@ -1,5 +1,5 @@
 #!/usr/bin/env python3
-"""Runs the commands that README.md gives for looking after a registry, just as they're written."""
+"""Runs the commands that docs/upkeep.md gives, just as they're written."""
 import fcntl
 import json
 import os
@@ -16,13 +16,14 @@ from helpers import (
     write_record,
 )
 
-README = (Path(__file__).resolve().parent.parent / "README.md").read_text()
+PROJECT = Path(__file__).resolve().parent.parent
+UPKEEP = (PROJECT / "docs/upkeep.md").read_text()
 
 
 def commands_under(heading):
     """Returns the indented blocks between a heading and the next."""
-    section = re.search(rf"^#+ {re.escape(heading)}\n(.*?)^#", README, re.M | re.S)
-    assert section, f"README.md has no heading '{heading}'"
+    section = re.search(rf"^#+ {re.escape(heading)}\n(.*?)^#", UPKEEP, re.M | re.S)
+    assert section, f"docs/upkeep.md has no heading '{heading}'"
     return [textwrap.dedent(block) for block in re.findall(r"(?:^    .*\n)+", section[1], re.M)]
 
 
@@ -138,8 +139,8 @@ def take_step(heading, number, **variables):
 
 
 def mend(dates):
-    """Does what README.md's table says until `count` passes. Returns the pairs that clashed."""
-    rows = re.findall(r"^\| `(.*)`(.*) \| \[(.*)\]\(.*\) \|$", README, re.M)
+    """Does what docs/upkeep.md's table says until `count` passes. Returns the pairs that clashed."""
+    rows = re.findall(r"^\| `(.*)`(.*) \| \[(.*)\]\(.*\) \|$", UPKEEP, re.M)
     clashes = []
     for _ in range(50):
         count = start_shell("giraffe count")
@@ -151,7 +152,7 @@ def mend(dates):
             if found and not (condition and os.path.exists(f"giraffes/records/{found['Y']}.json")):
                 break
         else:
-            assert False, f"README.md has no row for: {message}"
+            assert False, f"docs/upkeep.md has no row for: {message}"
         names = found.groupdict()
         take_step(heading, 0, **names, PLACE="Hoanib", DATE=dates.get(names.get("Y"), ""))
         if heading == CLASH:
