@@ -1,12 +1,14 @@
 # One Giraffe, One Record
 
-`giraffe` counts giraffes from sightings. Each sighting opens a record, and reviewers declare that
-two records are the same animal or different ones. Any number of them can work at once. A judgment
-that contradicts standing ones is refused, with the chain of judgments that rules it out. A wrong
-one can be retracted, and a mistyped sighting can be corrected.
+`giraffe` is a Linux command that helps a conservancy count its giraffes. Staff enter each sighting
+as a record, and reviewers compare the coat patterns and judge two records to be the same animal or
+different ones. Any number of reviewers can work at once. A judgment that contradicts the others is
+refused, with the chain of judgments that rules it out.
 
-## Using it
-Build it with `stet release -o out/giraffe`, and put out/ on your PATH. It runs on Linux.
+## Counting giraffes
+Build the command with `stet release -o out/giraffe`, and put out/ on your PATH. Then try this in an
+empty folder. `init` makes the registry, which is the folder that holds the records. A judgment
+carries the day that it's made, in UTC, so you'll see today's date in place of 2027-01-07.
 
     $ giraffe init
     The registry is ready.
@@ -31,16 +33,15 @@ Build it with `stet release -o out/giraffe`, and put out/ on your PATH. It runs 
       2026-11-02  Twiga  Hoanib river
       2026-12-19  G52    Purros
 
-Records that nobody has merged count as separate animals, so the head count falls as review goes on.
-A judgment carries the day that it's made, in UTC, so you'll see today's date for 2027-01-07.
+A merged record forwards to the one that's kept, which is called the current record, and its own
+identifier still works in every command. Records that nobody has merged count as separate animals,
+so the head count falls as review goes on. `history` alone lists every animal, and `why G52 G17`
+shows a chain without making a judgment.
 
-`history` alone lists every animal, and `why G52 G17` shows a chain without making a judgment. A
-retired identifier works wherever a current one does. After a crash or a failure, run the command
-again: nothing is done twice, and there's nothing to repair.
-
-To find a mistake, list the judgments about an animal. Then retract it, by the two identifiers that
-it compared, in either order. Everything is then as if it had never been made, except that it's
-still listed.
+## Fixing a mistake
+A judgment stands until it's retracted. To find a wrong one, list the judgments about an animal.
+Then retract it, by the two identifiers that it compared, in either order. Everything is then as if
+it had never been made, except that it's still listed.
 
     $ giraffe retract Twiga G52 --by Uapi --note "the star is mud"
     Retracted: Twiga is the same as G52.
@@ -65,8 +66,12 @@ To correct a sighting, give the identifier that it was added as, merged or not, 
 Every answer is then as if it had been typed that way, and `add` compares with the new details. An
 animal goes by the identifier of its earliest sighting, so a corrected date may rename it.
 
-The registry is the folder `giraffes`, or the one given by `--registry`. A command waits for the
-locks that it needs, or with `--wait 30s` gives up on one after that long.
+## Working together
+The registry is named `giraffes`, unless `--registry` gives another folder. Reviewers share it on
+one machine, and need [a little setup](docs/upkeep.md#sharing-it) if they have their own accounts.
+A command locks the animals that it's about, and waits if another command has them. With
+`--wait 30s`, it gives up on a lock after that long. After a crash or a failure, run the command
+again: nothing is done twice, and there's nothing to repair.
 
 | Exit code | Meaning |
 |-|-|
@@ -77,88 +82,22 @@ locks that it needs, or with `--wait 30s` gives up on one after that long.
 | 4 | It gave up waiting for a lock |
 
 ## What's proved and what's tested
-The proofs are about what a command works out and saves. They assume that the registry is undamaged,
-and that the locks keep others out. A command that fails or is killed gives no answer, so what they
-say about answers doesn't cover it. Crashes, the locks themselves, the files' JSON, the command line
-and the printed text are only tested.
+The compiler proves these, assuming that the registry is undamaged and the locks keep others out:
+- No judgment puts two records into one animal while a difference between them stands.
+- After a judgment, every identifier still leads to exactly one current record, with no loops, and
+  no sighting has been added, lost or changed.
+- A judgment is refused exactly when it contradicts the standing ones. The chain that explains it is
+  unbroken, and is as short as any.
+- A correction changes just the given details of that one sighting.
+- The head count has one giraffe for each current record, and the histories have each sighting once,
+  under its own animal.
 
-**Proved of a judgment:**
-- It never puts two records with a standing difference into one animal.
-- Afterward, every identifier still leads to exactly one current record, with no loops.
-- A merge joins just the two animals, and no judgment adds, loses or changes a sighting.
-- It's refused exactly when it contradicts the standing ones. Reading just its two animals gives the
-  same answer as reading the whole registry would.
+A retraction is checked on every call: it stops unless it takes back just the one judgment and
+leaves the animals that the others give. That it always passes those checks is only tested.
 
-**Proved of a retraction:**
-- It retracts a judgment exactly when the two identifiers have a standing one. Afterward that
-  judgment no longer stands, and every other one in those animals still does.
-- It takes effect in its last save, which changes one record. The saves before that leave the
-  animals and their standing judgments as they were. This relies on a check of each step as it runs.
-
-**Proved of a correction:**
-- It changes just the details that were given, in one save of that record, before it's reported. If
-  they were already right, it saves nothing.
-- It changes no other sighting, no link, and no judgment or retraction.
-
-**Proved of reading and saving:**
-- Having locked an animal, a command reads all of its records, unchanged, and takes in no others.
-- A command locks records in order of identifier. It holds those locks from the read that a save is
-  based on until its last save.
-- No save drops a retraction, and only `correct` changes a sighting. Only `retract` changes a link
-  that's already there, or takes a standing judgment out of a record.
-- A file that can't be read is never taken for a missing one, and `add` never replaces a record.
-- A judgment or a retraction is dated after its command has locked and read its animals.
-- A judgment that's refused, repeats its pair's standing one or names one record twice saves
-  nothing. Any other is saved before it's reported. A `retract` that finds no standing judgment
-  saves nothing.
-- Before a merge or a difference is saved in one record, the other record is saved with a mention of
-  it. Each save asks for a write that will survive a power cut.
-
-**Proved of the answers:**
-- `count` and a full `history` read every record that's in the folder's listing, and give no answer
-  if one of those names a record whose file is gone.
-- The head count has one giraffe for each current record.
-- The histories have each animal once, and each sighting once, under its own animal. An animal's
-  sightings are in order of date. The order of the animals is only tested.
-- An animal is named after a sighting with its earliest date, as corrected. Which one wins a tie,
-  and that each answer uses this name, are only tested.
-- A chain runs unbroken between the two records, by standing judgments. It has one difference
-  if they're different animals and none if they're the same, and no such chain is shorter.
-- `judgments` takes just the judgments that name the animal from the files that it reads, retracted
-  or not, and a standing one only once. Finding those files, and the order, are only tested.
-
-**Checked as it runs:** If a check fails, the command stops, and no sighting or judgment changes.
-- Whenever an animal is read: that its identifiers lead to one current record with no loops, that
-  the standing judgments join just its records, and that it has no difference within it.
-- Before a retraction's last save: the same, of the animals that it would leave. So a split is
-  checked on every call, and isn't proved to be right beforehand.
-- Before a merge: that an old copy of one file, put back by hand, isn't hiding a difference that's
-  saved in another file. Old copies of several files can get past this check. So can one, if the
-  difference dates from the first release.
-- In `count`: that the links, merges and differences of the whole registry agree with each other.
-  That doesn't show that nothing was lost. It can pass after an old file has undone a judgment, a
-  retraction or a correction, or after the loss of a file that no other names.
-
-**Only tested:**
-- That the locks really keep others out and never deadlock, and that `count` and a full `history`
-  hold theirs. Pairs of commands are interleaved at each file operation, three race in simulation,
-  and eight real processes race while some are killed.
-- That deleting lock files is harmless, with drawn pairs of commands and among the real processes.
-- That every command reports a lost record which another names, after drawn judgments.
-- The commands on this page for finding a lock's holder, backing up, restoring and mending, which
-  test/readme.py runs as they're written. It mends drawn registries with lost and old files.
-- That no sighting, judgment, retraction or correction is lost or doubled by a crash, even one in
-  `init`. A kill, a power cut and a failing disk are simulated at each file operation.
-- That every answer after a correction is the one that typing it correctly would have given. Drawn
-  commands are run on a corrected registry and on a correctly typed one, and have to print the same.
-- That the check before a merge finds what it should, and that a `count` which passes agrees with
-  the judgments that are left, with drawn judgments and any one file put back.
-- That a retraction's steps always pass their checks, and that `retract` tells a pair whose judgment
-  was retracted from one that never had one.
-- That a record reads back from its JSON, even an earlier release's, that a command ends, and that
-  it reports no damage in a sound registry.
-- Reading the command line, choosing which animals to lock, and printing the answers. Exit codes,
-  counts, histories, splits and lists of judgments are compared with a plain model.
+Surviving a crash or a power cut is only tested too. So are the locks really keeping others out and
+never deadlocking, the files' format, reading the command line and printing the answers.
+[The full list](docs/proofs.md) gives these and the other guarantees, with their limits.
 
 ## Reading more
 - [Looking after a registry](docs/upkeep.md) has the steps for sharing one, finding out why a

@@ -138,7 +138,8 @@ again with `same`. Otherwise, set X's merges aside in a file:
     jq '{link, matches}' "giraffes/records/$X.json" >> "$X.merges" &&
       edit_record "$X" 'del(.link, .matches)'
 
-Once `count` passes, run `same` on each `first` and `second` in that file that are really one animal.
+Once `count` passes, run `same` on each `first` and `second` in that file that are really one
+animal.
 
 ## Earlier releases
 Have everyone use the same release, since an earlier one may report a later one's files as damaged.

@@ -1,5 +1,5 @@
 #!/usr/bin/env python3
-"""Runs the commands that docs/upkeep.md gives, just as they're written."""
+"""Runs README.md's examples and the steps in docs/upkeep.md, just as they're written."""
 import fcntl
 import json
 import os
@@ -12,12 +12,31 @@ import time
 from pathlib import Path
 
 from helpers import (
-    finish, holding, new_registry, record_file, shell, start, start_shell, wait_until_locked,
-    write_record,
+    enter_new_folder, finish, holding, new_registry, record_file, shell, start, start_shell,
+    wait_until_locked, write_record,
 )
 
 PROJECT = Path(__file__).resolve().parent.parent
+README = (PROJECT / "README.md").read_text()
 UPKEEP = (PROJECT / "docs/upkeep.md").read_text()
+
+
+def today():
+    return time.strftime("%Y-%m-%d", time.gmtime())
+
+
+def the_examples_print_what_is_shown():
+    examples = re.findall(r"^    \$ (.*)\n((?:    [^$].*\n)*)", README, re.M)
+    assert examples
+    enter_new_folder()
+    first_day = today()
+    for command, indented in examples:
+        shown = textwrap.dedent(indented)
+        output = shell(command, exit_code=1 if shown.startswith("Refused") else 0)
+
+        # A judgment carries the day that it's made, and midnight may pass meanwhile.
+        pieces = [re.escape(piece) for piece in shown.split("2027-01-07")]
+        assert re.fullmatch(f"({first_day}|{today()})".join(pieces), output), (command, output)
 
 
 def commands_under(heading):
@@ -261,6 +280,7 @@ def any_lost_or_old_files_are_mended(seed):
     answers(dates.keys())
 
 
+the_examples_print_what_is_shown()
 a_suspended_count_is_found()
 a_restored_backup_answers_as_the_registry_did()
 a_command_that_waits_through_a_restore_sees_only_the_backup()
