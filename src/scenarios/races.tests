@@ -1,6 +1,6 @@
 // Commands that run at once act as if they ran one after another, and never deadlock.
 import server/scenarios { check_concurrent }
-import ./helpers { exit_codes_at_once, output_of, run_at_once }
+import ./helpers { exit_codes_at_once, most_file_operations, output_of, run_at_once, stalling }
 import ./setups { state_reads, tangle_reads, with_a_tangle, with_samples, with_two_rivals }
 
 test "of two sightings that are given one identifier at once, one is refused" with scenarios {
@@ -74,6 +74,20 @@ test "a retraction and another command at once act as if one ran after the other
   set_time_limit(120s)
   race = each(TangleRace.all)
   with_a_tangle(() => check_concurrent(race.first, race.second, reads: tangle_reads))
+}
+
+// The command may follow A's old link and its new one, and so lock both animals.
+test "a history shows one animal, even if its record moves to another meanwhile" with scenarios {
+  with_samples(() => {
+    _ = output_of("same A B --by Uapi")
+    earlier = output_of("history A")
+    (history, _) = stalling("history A", each(1..=most_file_operations), () => {
+      _ = output_of("retract A B --by Uapi")
+      _ = output_of("same A E --by Uapi")
+    })
+
+    expect history.stdout == earlier or history.stdout == output_of("history A")
+  })
 }
 
 table CorrectionRace   | first: Str                               | second: Str {
