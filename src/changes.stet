@@ -300,6 +300,7 @@ pub fn Registry.retract(
     proof means_same_chains(was, before, turn.herd)
     prove was.records.has(move.id) and turn.herd.records[move.id].id == move.id
     prove turn.herd.records[move.id].keeps_all_but_judgments(was.records[move.id])
+    prove turn.herd.means_same(was) and turn.herd.holds(turn.herd.records[move.id])
     @save(turn.held, turn.herd.records[move.id])
   }
 
@@ -309,6 +310,7 @@ pub fn Registry.retract(
   prove was.records.has(steps.keeper)
     and turn.herd.records[steps.keeper].keeps_all_but_judgments(was.records[steps.keeper])
   prove herd.records[steps.keeper].keeps_all_but_judgments(was.records[steps.keeper])
+  prove herd.holds(herd.records[steps.keeper])
 
   // The retraction happens when this file is renamed into place. It has to come last, since in a
   // split the keeper is then a current record, whose lock we don't hold.
