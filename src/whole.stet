@@ -62,6 +62,7 @@ proof fn part_leads_alike(animals: Herd, whole: Herd, ends: [Id], id: Id) {
   decreases rank(animals.records.entry_list(), animals.records[id])
 
   if animals.records[id].link is some(link) {
+    // Here too, it ends because a link leads to an earlier record.
     rank_falls(animals.records.entry_list(), animals.records[link.to], animals.records[id])
     part_leads_alike(animals, whole, ends, link.to)
   }
